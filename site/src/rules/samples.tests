@@ -20,3 +20,17 @@ pub fn counted(mix: Dressing) -> Amounts {
     mustard: mix.coats.sum(coat => Int(coat)) + mix.loose.sum(grains => Int(grains)),
   }
 }
+
+pub fn oil_places(mix: Dressing) -> List<grid.Place> {
+  List.filled_by(grid.cell_count, at => grid.Place(at)).filter(at => is_oil(mix.contents[at]))
+}
+
+pub fn border_length(mix: Dressing) -> Int { oil_places(mix).count(at => mix.is_border(at)) }
+
+// The average column and row of the oil.
+pub fn oil_center(mix: Dressing) -> (Int, Int) {
+  places = oil_places(mix)
+  x = places.sum(at => Int(grid.column_of(at))) / places.size
+  y = places.sum(at => Int(grid.row_of(at))) / places.size
+  (x, y)
+}

@@ -1,0 +1,139 @@
+// Cells swap places to be near their own kind, and oil prefers to be higher. That's what rounds the
+// droplets off and floats them.
+//
+// Single swaps would take minutes to round a large droplet. So a cell on a border considers a whole
+// line of them, which carries it to the next border.
+import ./dice { Dice }
+import ../rules/census { Census }
+import ../rules/dressing { Content, Dressing, is_oil, nothing, vinegar }
+import ../rules/grid { Place, Step }
+
+// A cell of oil gains 1 from each weight of its own droplet that's nearby, and these are on the
+// same scale. It shuns other droplets a little, which keeps a film of vinegar between them.
+const shunning = 0.4
+const gain_per_row = 0.09
+const temperature = 2.0
+
+const longest_line = 30
+
+// A droplet of this many cells is a pool. It spreads along the glass, and vinegar has to sink
+// through it a little at a time.
+const pool_size = 700
+const deepest_dive = 6
+
+// A cell would go to `to`, and the oil that moves would be better off by `gain`.
+type Move { to: Place, gain: F64 }
+
+// Gives each cell one chance to move, on average.
+pub fn settle(edit mix: Dressing, census: Census, edit dice: Dice) {
+  claim mix.amounts == old mix.amounts
+
+  for _ in 0..grid.cell_count {
+    from: Place = dice.below(grid.cell_count)
+    if not mix.has_liquid(from) { continue }
+    step = grid.around[dice.below(8)]
+    ahead = mix.contents[from + step]
+    if ahead == nothing or ahead == mix.contents[from] { continue }
+
+    considered = if mix.contents[from] == vinegar {
+      pass_through_oil(mix, census, from, step)
+    } else {
+      pass_out_of_droplet(mix, census, from, step)
+    }
+
+    if considered is some(move) and dice.chance(1.0 / (1.0 + (-move.gain / temperature).exp())) {
+      mix.slide(from, move.to, step)
+    }
+  }
+}
+
+// Vinegar passes through each droplet in its way, which gains a cell on the near side and loses one
+// on the far side.
+fn pass_through_oil(mix: Dressing, census: Census, from: Place, step: Step) -> Move? {
+  var to = from, gain = 0.0, length: u16 = 0
+  while is_oil(mix.contents[to + step]) {
+    droplet = mix.contents[to + step]
+    across = run_length(mix, to + step, step)
+    length += across
+    if length > longest_line { return none }
+    if across > deepest_dive and step.abs() > 1 and is_pool(census, droplet) { return none }
+
+    far_side: Place = to + step * across
+    gain += gain_of_moving(mix, census, far_side, to)
+    to = far_side
+  }
+
+  Move { to, gain }
+}
+
+// Oil swaps with a single cell of something else. It only goes farther to cross a gap in its own
+// droplet, or between a pool and the surface, since it would otherwise leak from one droplet to the
+// next.
+fn pass_out_of_droplet(mix: Dressing, census: Census, from: Place, step: Step) -> Move? {
+  across = run_length(mix, from + step, step)
+  to: Place = from + step * across
+  (droplet, beyond) = (mix.contents[from], mix.contents[to + step])
+  is_own_gap =
+    beyond == droplet or (beyond == nothing and step == grid.up and is_pool(census, droplet))
+  if across > 1 and (across > longest_line or not is_own_gap) { return none }
+
+  others_gain = if is_oil(mix.contents[to]) { gain_of_moving(mix, census, to, from) } else { 0.0 }
+  Move { to, gain: gain_of_moving(mix, census, from, to) + others_gain }
+}
+
+// How many cells in a line hold the same as the first. It stops counting once the line is too long.
+fn run_length(mix: Dressing, first: Place, step: Step) -> u16 {
+  var length: u16 = 1
+  while length <= longest_line and mix.contents[first + step * length] == mix.contents[first] {
+    length += 1
+  }
+
+  length
+}
+
+// How much better off the oil at `from` would be at `to`.
+fn gain_of_moving(mix: Dressing, census: Census, from: Place, to: Place) -> F64 {
+  droplet = mix.contents[from]
+  likes_glass = is_pool(census, droplet)
+  (dx, dy) = (grid.column_of(to) - grid.column_of(from), grid.row_of(to) - grid.row_of(from))
+
+  // The cell is still at `from`, and mustn't count as its own company.
+  there = company(mix, to, droplet, likes_glass) - F64(weight(i32(dx * dx + dy * dy)))
+  there - company(mix, from, droplet, likes_glass) + gain_per_row * F64(dy)
+}
+
+fn is_pool(census: Census, droplet: Content) -> Bool {
+  census.size_of(droplet) is some(size) and size >= pool_size
+}
+
+// A cell feels a whole disc around it. If it felt only its neighbors, droplets would be square.
+table weight(distance_squared: i32) -> u8 {
+  1..=2  => 3
+  3..=5  => 2
+  6..=10 => 1
+  else   => 0
+}
+
+type Nearby { offset: i16, weight: u8 }
+
+const disc: List<Nearby> = List
+  .filled_by(49, k => {
+    (dx, dy) = (k % 7 - 3, k / 7 - 3)
+    Nearby { offset: i16(dy * grid.width + dx), weight: weight(i32(dx * dx + dy * dy)) }
+  })
+  .filter(nearby => nearby.weight > 0)
+
+// How much a cell of this droplet would like its surroundings at a place.
+fn company(mix: Dressing, at: Place, droplet: Content, likes_glass: Bool) -> F64 {
+  var kin: u16 = 0, strangers: u16 = 0
+  for nearby in disc {
+    content = mix.contents[at + nearby.offset]
+    if content == droplet or (content == nothing and likes_glass) {
+      kin += nearby.weight
+    } else if is_oil(content) {
+      strangers += nearby.weight
+    }
+  }
+
+  F64(kin) - shunning * F64(strangers)
+}
