@@ -8,8 +8,8 @@ import ../rules/grid { Place, Step }
 const thickest_film = 3
 
 // The chance that one stretch of film bursts at one try, beside a droplet of the usual size.
-const bare_chance = 0.008
-const coated_chance = 0.00002
+const bare_chance = 0.011
+const coated_chance = 0.00007
 const usual_size = 60.0
 
 // A droplet with fewer cells than this is a speck, which is too small for a coat to protect.

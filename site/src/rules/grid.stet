@@ -18,6 +18,9 @@ pub type Row = Int where -margin <= it < rows + margin
 
 pub fn place(x: Column, y: Row) -> Place { (y + margin) * width + x + margin }
 
+// The place of the nth cell to be filled, as a jar fills from the bottom.
+pub fn nth_place(n: Size) -> Place { place(n % columns, n / columns) }
+
 pub fn column_of(at: Place) -> Column { at % width - margin }
 
 pub fn row_of(at: Place) -> Row { at / width - margin }

@@ -1,0 +1,86 @@
+// One jar of dressing, and everything that happens to it in a step.
+import shading { Vec2, saturate }
+import ./motion/current { Current }
+import ./motion/dice { Dice }
+import ./motion/joining
+import ./motion/mustard
+import ./motion/settling
+import ./motion/streamlines
+import ./motion/tearing
+import ./recipe { Recipe }
+import ./rules/census { Census }
+import ./rules/dressing { Dressing, first_droplet, vinegar }
+import ./rules/grid
+import ./whisk { Whisk }
+
+pub const steps_per_second = 60
+const steps_per_census = 6
+
+// Multiples of this fall evenly between whole numbers, however many there are.
+const golden_ratio = 0.6180339887
+
+// `agitation` rises to 1 under hard whisking, and takes a few seconds to fall back to 0.
+pub type Jar {
+  pub readonly recipe: Recipe,
+  pub readonly mix: Dressing,
+  pub readonly census: Census,
+  pub readonly whisk: Whisk = Whisk(),
+  pub readonly agitation: F32 = 0,
+  flow: Current = Current(),
+  dice: Dice,
+  age: Int,
+}
+
+// Jars with different seeds take their censuses at different steps, which spreads the work out.
+pub fn Jar.new(recipe: Recipe, seed: u32) -> Jar {
+  var mix = layered(recipe)
+  census = Census.of(edit mix)
+  Jar { recipe, mix, census, dice: Dice(seed), age: seed }
+}
+
+// The oil lies on the vinegar, and the mustard is spread through the lower layer.
+fn layered(recipe: Recipe) -> Dressing {
+  amounts = recipe.amounts()
+  var mix = Dressing()
+  for k in 0..amounts.vinegar + amounts.oil {
+    mix.add_liquid(grid.nth_place(k), if k < amounts.vinegar { vinegar } else { first_droplet })
+  }
+
+  lower_layer = if amounts.vinegar > 0 { amounts.vinegar } else { amounts.oil }
+  for k in 0..amounts.mustard {
+    mix.add_grain(grid.nth_place(k * lower_layer / amounts.mustard))
+  }
+
+  mix
+}
+
+// How high the liquid stands, in cells.
+pub fn Jar.depth(self) -> F32 { F32(@mix.amounts.oil + @mix.amounts.vinegar) / grid.columns }
+
+pub fn Jar.start_whisking(edit self) { @whisk.start_routine() }
+
+// `hand` is where the cook is holding the whisk, if they are.
+pub fn Jar.step(edit self, hand: Vec2?) {
+  // Neither whisking nor resting changes how much there is of anything.
+  claim @mix.amounts == old @mix.amounts
+
+  @age += 1
+  @beat(hand)
+  @flow.step(@mix)
+  streamlines.carry(edit @mix, @flow, F32((F64(@age) * golden_ratio).floor_mod(1)))
+  tearing.tear(edit @mix, @census, @flow, edit @dice)
+  for _ in 0..2 { settling.settle(edit @mix, @census, edit @dice) }
+  mustard.spread(edit @mix, edit @dice)
+  if @age % steps_per_census == 0 {
+    @census = Census.of(edit @mix)
+    joining.burst_films(edit @mix, @census, F64(1 - @agitation), edit @dice)
+  }
+}
+
+fn Jar.beat(edit self, hand: Vec2?) {
+  @whisk.step(hand, @depth())
+  @agitation = saturate(@agitation - 1 / (3.0 * steps_per_second))
+  stir = @whisk.stir(@depth()) else return
+  @flow.stir(stir)
+  @agitation = saturate(@agitation + stir.velocity.length_squared() * 0.02)
+}

@@ -1,0 +1,35 @@
+import ./rules/samples { counted }
+import ./whisk { routine_length }
+
+fn whisked(recipe: Recipe, seed: u32 = 1) -> Jar {
+  var jar = Jar(recipe, seed)
+  jar.start_whisking()
+  for _ in 0..routine_length { jar.step(none) }
+  jar
+}
+
+// This is none if the dressing is still blended at the limit.
+fn seconds_to_separate(edit jar: Jar, limit: Int) -> Int? {
+  for second in 0..limit {
+    if jar.census.is_separated() { return second }
+    for _ in 0..steps_per_second { jar.step(none) }
+  }
+
+  none
+}
+
+test "whisking breaks two layers into droplets, and loses nothing" {
+  recipe = Recipe { oil: 4, vinegar: 3, mustard: 2 }
+  expect Jar(recipe, 1).census.sizes == [4224]
+  jar = whisked(recipe)
+  expect jar.census.sizes.size > 100 and not jar.census.is_separated()
+  expect counted(jar.mix) == dressing.Amounts { oil: 4224, vinegar: 3168, mustard: 3200 }
+}
+
+test "a plain dressing soon separates, and one with mustard doesn't" {
+  set_time_limit(120s)
+  var plain = whisked(Recipe { oil: 4, vinegar: 4, mustard: 0 })
+  var sharp = whisked(Recipe { oil: 4, vinegar: 4, mustard: 4 })
+  expect seconds_to_separate(edit plain, 25) is some(4..=24)
+  expect seconds_to_separate(edit sharp, 40) is none
+}

@@ -1,0 +1,24 @@
+// What goes into a jar, in spoonfuls.
+import ./rules/dressing { Amounts }
+import ./rules/grid
+
+// A jar holds this many spoonfuls of oil and vinegar together.
+pub const most_liquid = 10
+pub const most_mustard = 6
+
+pub const rows_per_spoon = grid.rows / most_liquid
+pub const cells_per_spoon = rows_per_spoon * grid.columns
+pub const grains_per_spoon = 1600
+
+pub type Spoons = Int where 0 <= it <= most_liquid
+
+pub data Recipe { oil: Spoons, vinegar: Spoons, mustard: Spoons }
+  where oil + vinegar <= most_liquid and mustard <= most_mustard
+
+pub fn Recipe.amounts(self) -> Amounts {
+  Amounts {
+    oil: @oil * cells_per_spoon,
+    vinegar: @vinegar * cells_per_spoon,
+    mustard: @mustard * grains_per_spoon,
+  }
+}

@@ -1,0 +1,70 @@
+// The whisk of one jar. Places are in that jar's cells, and speeds are in cells a step.
+import shading { Vec2, cos, saturate, sin, vec2 }
+import ./motion/current { Stir }
+import ./rules/grid
+
+// Where it waits, out of sight.
+const hook = vec2(grid.columns / 2, 330)
+
+// How far its wires reach from their middle.
+const reach = vec2(13, 18)
+
+const top_speed = 9.0
+
+// The routine lasts this many steps.
+pub const routine_length = 380
+
+// `at` is the middle of the wires, and `twirl` is how far it has turned about its handle.
+pub type Whisk {
+  pub readonly at: Vec2 = hook,
+  pub readonly velocity: Vec2 = Vec2.zero(),
+  pub readonly twirl: F32 = 0,
+  routine_left: Size = 0,
+}
+
+pub fn Whisk.new() -> Whisk { Whisk {} }
+
+// The routine is the same each time, so that recipes can be compared fairly.
+pub fn Whisk.start_routine(edit self) { (@routine_left, @twirl) = (routine_length, 0) }
+
+fn routine_at(step: Int, depth: F32) -> Vec2 {
+  time = F32(step) / 60
+  vec2(44 + 30 * sin(time * 7), depth * (0.48 - 0.28 * sin(time * 2.3)) + 14 * cos(time * 7))
+}
+
+// Follows the hand that holds it, or else its routine, or else goes back to its hook.
+pub fn Whisk.step(edit self, hand: Vec2?, depth: F32) {
+  if hand is not none { @routine_left = 0 }
+  goal = if hand is some(held) {
+    inside_jar(held)
+  } else if @routine_left > 0 {
+    @routine_left -= 1
+    inside_jar(routine_at(routine_length - @routine_left, depth))
+  } else {
+    hook
+  }
+
+  pull = (goal - @at) * 0.35
+  @velocity = pull.normalize_or_zero() * min(pull.length(), top_speed)
+  @at += @velocity
+  @twirl += @effort() * 0.25
+}
+
+fn inside_jar(at: Vec2) -> Vec2 {
+  at.max(reach).min(vec2(grid.columns - reach.x, grid.rows - 8))
+}
+
+// How hard it's being beaten, from 0 to 1.
+fn Whisk.effort(self) -> F32 { saturate(@velocity.length() / 3) }
+
+// What it does to a liquid of this depth, if it's in it. It twists the liquid first one way and
+// then the other, which folds the layers together.
+pub fn Whisk.stir(self, depth: F32) -> Stir? {
+  if @at.y - reach.y > depth { return none }
+  Stir {
+    at: @at,
+    radius: 16,
+    velocity: @velocity.normalize_or_zero() * (2.2 * @effort()),
+    spin: 0.25 * @effort() * sin(@twirl / 6),
+  }
+}
