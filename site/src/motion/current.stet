@@ -48,7 +48,19 @@ fn sample(field: [F32], x: F32, y: F32) -> F32 {
   mix(lower, upper, y / spacing - F32(row))
 }
 
-pub fn Current.stream_at(self, x: F32, y: F32) -> F32 { sample(@stream, x, y) }
+fn Current.stream_at(self, x: F32, y: F32) -> F32 { sample(@stream, x, y) }
+
+// The stream function at the bottom left corner of each cell in a row.
+pub fn Current.stream_along(self, row: Depth) -> [F32; grid.columns] {
+  var values: [F32; grid.columns] = [0; grid.columns], left: F32 = 0
+  for x in 0..grid.columns by spacing {
+    right = @stream_at(F32(x + spacing), F32(row))
+    for k in 0..spacing { values[x + k] = mix(left, right, F32(k) / spacing) }
+    left = right
+  }
+
+  values
+}
 
 pub fn Current.velocity_at(self, at: Vec2) -> Vec2 {
   vec2(

@@ -8,11 +8,12 @@ import ../rules/census { Census }
 import ../rules/dressing { Content, Dressing, is_oil, nothing, vinegar }
 import ../rules/grid { Place, Step }
 
-// A cell of oil gains 1 from each weight of its own droplet that's nearby, and these are on the
-// same scale. It shuns other droplets a little, which keeps a film of vinegar between them.
-const shunning = 0.4
-const gain_per_row = 0.09
-const temperature = 2.0
+// A cell of oil likes its own droplet's company, and being higher. It shuns other droplets a
+// little, which keeps a film of vinegar between them. Chance may add or take as much as `jostling`.
+const liking = 5
+const shunning = 2
+const gain_per_row = 0.45
+const jostling = 45.0
 
 const longest_line = 30
 
@@ -24,26 +25,39 @@ const deepest_dive = 6
 // A cell would go to `to`, and the oil that moves would be better off by `gain`.
 type Move { to: Place, gain: F64 }
 
-// Gives each cell one chance to move, on average.
+// Gives each cell on either side of a border two chances to move, on average.
 pub fn settle(edit mix: Dressing, census: Census, edit dice: Dice) {
   claim mix.amounts == old mix.amounts
 
-  for _ in 0..grid.cell_count {
-    from: Place = dice.below(grid.cell_count)
-    if not mix.has_liquid(from) { continue }
+  restless = restless_cells(mix)
+  for _ in 0..2 * restless.size {
+    from = restless[dice.below(u16(restless.size))]
     step = grid.around[dice.below(8)]
-    ahead = mix.contents[from + step]
-    if ahead == nothing or ahead == mix.contents[from] { continue }
+    move = consider(mix, census, from, step) else continue
+    if move.gain > jostling * (dice.fraction() - dice.fraction()) { mix.slide(from, move.to, step) }
+  }
+}
 
-    considered = if mix.contents[from] == vinegar {
-      pass_through_oil(mix, census, from, step)
-    } else {
-      pass_out_of_droplet(mix, census, from, step)
+// The cells of liquid that have something else beside them.
+fn restless_cells(mix: Dressing) -> List<Place> {
+  var places = List<Place>()
+  for at in grid.width..grid.cell_count - grid.width {
+    content = mix.contents[at]
+    if content != nothing and grid.sides.any(side => mix.contents[at + side] != content) {
+      places.push(at)
     }
+  }
 
-    if considered is some(move) and dice.chance(1.0 / (1.0 + (-move.gain / temperature).exp())) {
-      mix.slide(from, move.to, step)
-    }
+  places
+}
+
+fn consider(mix: Dressing, census: Census, from: Place, step: Step) -> Move? {
+  (content, ahead) = (mix.contents[from], mix.contents[from + step])
+  if ahead == nothing or ahead == content { return none }
+  if content == vinegar {
+    pass_through_oil(mix, census, from, step)
+  } else {
+    pass_out_of_droplet(mix, census, from, step)
   }
 }
 
@@ -98,8 +112,8 @@ fn gain_of_moving(mix: Dressing, census: Census, from: Place, to: Place) -> F64 
   (dx, dy) = (grid.column_of(to) - grid.column_of(from), grid.row_of(to) - grid.row_of(from))
 
   // The cell is still at `from`, and mustn't count as its own company.
-  there = company(mix, to, droplet, likes_glass) - F64(weight(i32(dx * dx + dy * dy)))
-  there - company(mix, from, droplet, likes_glass) + gain_per_row * F64(dy)
+  there = company(mix, to, droplet, likes_glass) - liking * i16(weight(i32(dx * dx + dy * dy)))
+  F64(there - company(mix, from, droplet, likes_glass)) + gain_per_row * F64(dy)
 }
 
 fn is_pool(census: Census, droplet: Content) -> Bool {
@@ -114,26 +128,28 @@ table weight(distance_squared: i32) -> u8 {
   else   => 0
 }
 
-type Nearby { offset: i16, weight: u8 }
+// The disc's weights. Its seven rows are padded to eight cells, so that each is one vector.
+const disc: List<i16> = List.filled_by(7 * 8, k => {
+  (dx, dy) = (k % 8 - 3, k / 8 - 3)
+  i16(weight(i32(dx * dx + dy * dy)))
+})
 
-const disc: List<Nearby> = List
-  .filled_by(49, k => {
-    (dx, dy) = (k % 7 - 3, k / 7 - 3)
-    Nearby { offset: i16(dy * grid.width + dx), weight: weight(i32(dx * dx + dy * dy)) }
-  })
-  .filter(nearby => nearby.weight > 0)
-
-// How much a cell of this droplet would like its surroundings at a place.
-fn company(mix: Dressing, at: Place, droplet: Content, likes_glass: Bool) -> F64 {
-  var kin: u16 = 0, strangers: u16 = 0
-  for nearby in disc {
-    content = mix.contents[at + nearby.offset]
-    if content == droplet or (content == nothing and likes_glass) {
-      kin += nearby.weight
-    } else if is_oil(content) {
-      strangers += nearby.weight
+// How much a cell of this droplet would like its surroundings at a place. Most of the program's
+// time is spent here, so it has no branches.
+fn company(mix: Dressing, at: Place, droplet: Content, likes_glass: Bool) -> i16 {
+  friend = if likes_glass { nothing } else { droplet }
+  var sums: [i16; 8] = [0; 8]
+  for row in 0..7 {
+    start = at + (row - 3) * grid.width - 3
+    cells = mix.contents[start..start + 8]
+    for k in 0..8 {
+      is_kin = i16(cells[k] == droplet) | i16(cells[k] == friend)
+      is_stranger = i16(is_oil(cells[k])) & (1 - is_kin)
+      sums[k] = sums[k] +% disc[row * 8 + k] *% (is_kin * liking - is_stranger * shunning)
     }
   }
 
-  F64(kin) - shunning * F64(strangers)
+  var total: i16 = 0
+  for sum in sums { total = total +% sum }
+  total
 }

@@ -36,8 +36,8 @@ fn bit(level: i16) -> u16 { 1 << (level & 15) }
 fn corner_levels(flow: Current, phase: F32) -> List<i16> {
   var levels = List.filled(cell_count, i16(0))
   for y in 1..flow.depth {
-    for x in 1..grid.columns {
-      level = (flow.stream_at(F32(x), F32(y)) + phase).floor()
+    for x, stream in flow.stream_along(y) {
+      level = (stream + phase).floor()
       levels[grid.place(x, y)] = i16(level.to_int_clamped(-1000, 1000))
     }
   }

@@ -5,7 +5,7 @@ pub const rows = 120
 
 // A margin of cells that never hold anything surrounds the jar, so code can look this far from any
 // liquid without testing for an edge.
-pub const margin = 3
+pub const margin = 4
 pub const width = columns + 2 * margin
 pub const height = rows + 2 * margin
 pub const cell_count = width * height

@@ -1,0 +1,75 @@
+import test_tabs { BrowserTab, TestColor, css, open_blank_tab, wait }
+
+with test_tabs
+
+// The test's GPU is slow, so it only draws when `look` asks it to.
+fn open_kitchen() -> BrowserTab {
+  tab = open_blank_tab()
+  tab.add_gpu()
+  tab.resize(864, 720)
+  tab.visit("/")
+  tab.set_gpu_drawing(false)
+  tab
+}
+
+fn look(tab: BrowserTab, frames: Int = 3) {
+  tab.set_gpu_drawing(true)
+  wait(17ms * frames)
+  tab.set_gpu_drawing(false)
+}
+
+// Where a point in a jar's cells is on the canvas. In this window a cell is two pixels wide.
+fn on_canvas(tab: BrowserTab, jar: Int, x: F64, y: F64) -> (F64, F64) {
+  (F64(jar) * 216 + 20 + 2 * x, tab.bounding_box(css("canvas")).height - 54 - 2 * y)
+}
+
+fn color_in(tab: BrowserTab, jar: Int, x: F64, y: F64) -> TestColor {
+  (left, top) = on_canvas(tab, jar, x, y)
+  tab.color_at(css("canvas"), left, top)
+}
+
+// Each pixel of an upright line, from one row of a jar to another.
+fn colors_up(tab: BrowserTab, jar: Int, x: F64, from: Int, to: Int) -> List<TestColor> {
+  List.filled_by(2 * (to - from), k => color_in(tab, jar, x, F64(from) + F64(k) / 2))
+}
+
+fn is_oil(c: TestColor) -> Bool { c.r > 140 and c.r > c.g > 90 and c.b < 70 }
+
+fn is_vinegar(c: TestColor) -> Bool { c.r > 60 and c.r > 2 * c.g and c.r > 2 * c.b }
+
+fn is_mustard(c: TestColor) -> Bool { c.r > 200 and c.g > 185 and 100 < c.b < c.g - 40 }
+
+test "each jar starts with its oil on top of its vinegar" {
+  set_time_limit(120s)
+  tab = open_kitchen()
+  look(tab)
+  for jar in 0..4 {
+    expect is_vinegar(color_in(tab, jar, 50, 6)) and is_vinegar(color_in(tab, jar, 50, 44))
+    expect is_oil(color_in(tab, jar, 50, 53)) and is_oil(color_in(tab, jar, 78, 88))
+    expect not is_oil(color_in(tab, jar, 78, 104))
+  }
+}
+
+test "whisking makes droplets, which have coats only where there's mustard" {
+  set_time_limit(120s)
+  tab = open_kitchen()
+  wait(9s)
+  look(tab, frames: 8)
+  (plain, sharp) = (colors_up(tab, 0, 50, 20, 80), colors_up(tab, 3, 50, 20, 80))
+  for half in [plain[..60], plain[60..], sharp[..60], sharp[60..]] {
+    expect half.any(is_oil) and half.any(is_vinegar)
+  }
+
+  expect sharp.count(is_mustard) >= 8 and plain.count(is_mustard) <= 2
+}
+
+test "the picture comes back after the GPU is lost" {
+  set_time_limit(120s)
+  tab = open_kitchen()
+  tab.lose_gpu(missing_for: 3s)
+  wait(2500ms)
+  expect tab.is_visible("This page needs WebGPU.")
+  expect test_tabs.becomes_true(5s, () => not tab.is_visible("This page needs WebGPU."))
+  look(tab)
+  expect is_vinegar(color_in(tab, 0, 50, 6))
+}

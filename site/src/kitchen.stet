@@ -1,0 +1,46 @@
+// The jars that stand side by side. The page runs this module as Wasm, which is several times
+// faster here than JavaScript.
+import ./jar { Jar, steps_per_second }
+import ./recipe { Recipe }
+import ./rules/grid
+import ./snapshot { Cell, Snapshot }
+
+pub const jar_count = 4
+
+pub type JarIndex = Int where 0 <= it < jar_count
+
+pub unique type Kitchen { jars: List<Jar>, age: Int = 0 }
+
+// At first the recipes differ only in their mustard.
+export fn Kitchen.new() -> Kitchen {
+  var jars = List<Jar>()
+  for index, mustard in [0, 1, 2, 4] {
+    jars.push(Jar(Recipe { oil: 4, vinegar: 4, mustard }, u32(index)))
+  }
+
+  Kitchen { jars }
+}
+
+export fn Kitchen.whisk_all(edit self) {
+  for edit jar in @jars { jar.start_whisking() }
+}
+
+export fn Kitchen.step(edit self) {
+  @age += 1
+  for edit jar in @jars { jar.step(none) }
+}
+
+// The seconds that have passed.
+export fn Kitchen.time(self) -> F32 { F32(@age) / steps_per_second }
+
+export fn Kitchen.snapshots(self) -> List<Snapshot> { @jars.map(Snapshot.of) }
+
+// The bits of each Cell, one jar after another.
+export fn Kitchen.cells(self) -> List<u32> {
+  var words = List<u32>()
+  for jar in @jars {
+    for at in 0..grid.cell_count { words.push(Cell.of(jar.mix, at).bits) }
+  }
+
+  words
+}

@@ -1,0 +1,23 @@
+// The cells of all the jars, as the GPU is given them.
+import gpu
+import ../kitchen { jar_count }
+import ../rules/grid
+import ../snapshot { Cell }
+
+// The jars' grids are stacked into one sheet, with their margins between them.
+pub const sheet_width = grid.width
+pub const sheet_height = grid.height * jar_count
+
+pub type Sheet { words: gpu.Buffer<u32> }
+
+// Each word is a Cell's bits.
+pub fn Sheet.of(words: [u32]) -> Sheet { Sheet { words: gpu.Buffer.of(words) } }
+
+// Past an edge of the sheet, this is the nearest cell inside it.
+inline fn index_of(x: i32, y: i32) -> i32 {
+  y.clamp(0, sheet_height - 1) * sheet_width + x.clamp(0, sheet_width - 1)
+}
+
+pub inline fn Sheet.at(self, x: i32, y: i32) -> Cell {
+  Cell { bits: @words.items()[index_of(x, y)] }
+}
