@@ -50,6 +50,15 @@ test "each jar starts with its oil on top of its vinegar" {
   }
 }
 
+test "the jars are of glass, and stand on a wooden counter before a green wall" {
+  set_time_limit(120s)
+  tab = open_kitchen()
+  look(tab)
+  (wall, counter) = (color_in(tab, 1, -8, 170), color_in(tab, 1, -10, -18))
+  expect wall.g > wall.r + 20 and counter.r > counter.g > counter.b > 20
+  expect colors_up(tab, 1, 10, 144, 148).any(c => c.r > 110 and c.g > 110 and c.b > 110)
+}
+
 test "whisking makes droplets, which have coats only where there's mustard" {
   set_time_limit(120s)
   tab = open_kitchen()

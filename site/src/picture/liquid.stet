@@ -62,7 +62,7 @@ fn glint(tilt: Vec2) -> F32 {
 
 // The coat is a line along the border, which is thicker the more mustard it has.
 fn coating(shape: Shape, blur: F32) -> F32 {
-  half_width = 0.085 * saturate(shape.coat)
+  half_width = 0.125 * saturate(shape.coat)
   line = smoothstep(0.18, -0.18, ((shape.inside - edge).abs() - half_width) / blur)
   line * smoothstep(0.02, 0.45, shape.coat)
 }

@@ -1,9 +1,11 @@
 // Draws the kitchen, from back to front.
 import browser
 import gpu
-import graphics { Frame }
-import shading { Quad, black, smoothstep, vec2 }
+import graphics { Fragment, Frame, RenderPass }
+import shading { Vec2, black }
+import ./glass
 import ./liquid { Vessel }
+import ./room
 import ./shapes { Shapes }
 import ./sheet { Sheet }
 import ./stage { Stage }
@@ -21,18 +23,40 @@ pub fn draw(kitchen: Kitchen, canvas: HTMLCanvasElement) {
 
   frame.render_to_screen(black, (edit pass) => {
     pass.camera = stage.camera()
+    pass.fill(pixel => room.color_at(pixel.position_2d(), time, blur))
+    draw_jars(edit pass, vessels, shapes, blur)
     pass.draw_quads(
       vessels,
-      :alpha,
-      jar => Quad.rectangle(jar.origin + vec2(44, 65), vec2(88, 130), 0),
-      (pixel, jar) => {
-        at = pixel.position_2d() - jar.origin
-        liquid.color_at(jar.shape_at(shapes, at), at, blur)
-          .with_alpha(smoothstep(blur, 0, at.y - jar.surface(at.x)))
-      },
+      :add,
+      glass.quad,
+      (pixel, jar) => glass.gleam_at(within(jar, pixel), blur),
     )
   })
 }
+
+fn draw_jars(edit pass: RenderPass, vessels: gpu.Buffer<Vessel>, shapes: Shapes, blur: F32) {
+  pass.draw_quads(
+    vessels,
+    :multiply,
+    glass.shadow_quad,
+    (pixel, jar) => glass.shadow_at(jar, within(jar, pixel)),
+  )
+  pass.draw_quads(
+    vessels,
+    :alpha,
+    glass.shadow_quad,
+    (pixel, jar) => glass.reflection_at(jar, shapes, within(jar, pixel)),
+  )
+  pass.draw_quads(
+    vessels,
+    :alpha,
+    glass.quad,
+    (pixel, jar) => glass.contents_at(jar, shapes, within(jar, pixel), blur),
+  )
+}
+
+// Where a pixel is among a jar's cells.
+fn within(jar: Vessel, pixel: Fragment) -> Vec2 { pixel.position_2d() - jar.origin }
 
 fn vessel(jar: Snapshot, index: Int, stage: Stage, time: F32) -> Vessel {
   Vessel {
