@@ -2,15 +2,30 @@
 import browser
 import gpu
 import graphics
+import shading { Vec2, vec2 }
 import site
 import ./jar { steps_per_second }
 import ./kitchen { Kitchen }
 import ./picture/scene
+import ./picture/stage { Stage }
 
 const config = site.Config { wasm: ["site/src/kitchen"] }
 
 var screen: HTMLCanvasElement? = none
 var has_gpu: Bool? = none
+
+// `pointer` runs from (0, 0) to (1, 1) across the canvas.
+var pointer = Vec2.zero()
+var is_pressed = false
+
+fn follow(event: PointerEvent) {
+  @pointer = vec2(F32(event.x / max(event.width, 1)), F32(event.y / max(event.height, 1)))
+}
+
+fn press(event: PointerEvent) {
+  follow(event)
+  @is_pressed = event.button == 0
+}
 
 // A browser may take its GPU away, as after a long sleep, and then have none for a while.
 task find_gpu {
@@ -39,13 +54,15 @@ task play {
     // A slow machine lets the kitchen's time fall behind, and doesn't try to catch up.
     steps_due = min(steps_due + seconds * steps_per_second, 2.25)
     if steps_due < 1 { continue }
+
+    graphics.resize_to_display(canvas)
+    stage = Stage(F32(canvas.width) / F32(max(canvas.height, 1)))
     while steps_due >= 1 {
-      kitchen.step()
+      kitchen.step(if @is_pressed { stage.hand_at(@pointer) } else { none })
       steps_due -= 1
     }
 
-    graphics.resize_to_display(canvas)
-    scene.draw(kitchen, canvas)
+    scene.draw(kitchen, canvas, stage)
   }
 }
 
@@ -55,6 +72,10 @@ view Page() {
       role="img"
       aria-label="Four jars of oil and vinegar"
       on.mount={@screen = element}
+      on.pointerdown={press(event)}
+      on.pointermove={follow(event)}
+      on.pointerup={@is_pressed = false}
+      on.pointercancel={@is_pressed = false}
     ></canvas>
     if @has_gpu == false { <p>"This page needs WebGPU."</p> }
   </main>

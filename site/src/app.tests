@@ -39,6 +39,23 @@ fn is_vinegar(c: TestColor) -> Bool { c.r > 60 and c.r > 2 * c.g and c.r > 2 * c
 
 fn is_mustard(c: TestColor) -> Bool { c.r > 200 and c.g > 185 and 100 < c.b < c.g - 40 }
 
+// The fringe of a glint is pale yellow too, but only a coat lies beside vinegar.
+fn coat_pixels(line: [TestColor]) -> Int {
+  var count = 0
+  for k in 2..line.size - 2 {
+    if is_mustard(line[k]) and line[k - 2..k + 3].any(is_vinegar) { count += 1 }
+  }
+
+  count
+}
+
+fn is_steel(c: TestColor) -> Bool { c.r > 170 and c.b >= c.r and c.g >= c.r }
+
+fn point_in(tab: BrowserTab, jar: Int, x: F64, y: F64) {
+  (left, top) = on_canvas(tab, jar, x, y)
+  tab.point_at(css("canvas"), left, top)
+}
+
 test "each jar starts with its oil on top of its vinegar" {
   set_time_limit(120s)
   tab = open_kitchen()
@@ -69,7 +86,24 @@ test "whisking makes droplets, which have coats only where there's mustard" {
     expect half.any(is_oil) and half.any(is_vinegar)
   }
 
-  expect sharp.count(is_mustard) >= 8 and plain.count(is_mustard) <= 2
+  expect coat_pixels(sharp) >= 8 and coat_pixels(plain) == 0
+}
+
+test "the whisk goes where it's held, and leaves when it's let go" {
+  set_time_limit(120s)
+  tab = open_kitchen()
+  point_in(tab, 2, 44, 112)
+  tab.pointer_down()
+  wait(1s)
+  look(tab)
+
+  // The wires meet at their tip, and again at the handle.
+  expect colors_up(tab, 2, 44, 94, 98).any(is_steel)
+  expect is_steel(color_in(tab, 2, 43, 170)) and not is_steel(color_in(tab, 1, 43, 170))
+  tab.pointer_up()
+  wait(1s)
+  look(tab)
+  expect not is_steel(color_in(tab, 2, 43, 170))
 }
 
 test "the picture comes back after the GPU is lost" {

@@ -1,5 +1,6 @@
 // The jars that stand side by side. The page runs this module as Wasm, which is several times
 // faster here than JavaScript.
+import shading { Vec2 }
 import ./jar { Jar, steps_per_second }
 import ./recipe { Recipe }
 import ./rules/grid
@@ -8,6 +9,9 @@ import ./snapshot { Cell, Snapshot }
 pub const jar_count = 4
 
 pub type JarIndex = Int where 0 <= it < jar_count
+
+// Where the cook is holding a jar's whisk, in that jar's cells.
+pub data Hand { jar: JarIndex, at: Vec2 }
 
 pub unique type Kitchen { jars: List<Jar>, age: Int = 0 }
 
@@ -25,9 +29,11 @@ export fn Kitchen.whisk_all(edit self) {
   for edit jar in @jars { jar.start_whisking() }
 }
 
-export fn Kitchen.step(edit self) {
+export fn Kitchen.step(edit self, hand: Hand?) {
   @age += 1
-  for edit jar in @jars { jar.step(none) }
+  for index, edit jar in @jars {
+    jar.step(if hand is some(held) and held.jar == index { held.at } else { none })
+  }
 }
 
 // The seconds that have passed.

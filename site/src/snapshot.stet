@@ -1,12 +1,18 @@
 // What can be seen of a jar at one moment. The picture and the page get only this.
+import shading { Vec2 }
 import ./jar { Jar }
 import ./rules/dressing { Dressing }
 import ./rules/grid { Place }
 
-pub data Snapshot { depth: F32, agitation: F32 }
+pub data Snapshot { depth: F32, agitation: F32, whisk_at: Vec2, twirl: F32 }
 
 pub fn Snapshot.of(jar: Jar) -> Snapshot {
-  Snapshot { depth: jar.depth(), agitation: jar.agitation }
+  Snapshot {
+    depth: jar.depth(),
+    agitation: jar.agitation,
+    whisk_at: jar.whisk.at,
+    twirl: jar.whisk.twirl,
+  }
 }
 
 // A cell's content is in the top 16 bits, its coat in the next 4, and its loose grains in the rest.

@@ -4,11 +4,12 @@ import ./motion/current { Stir }
 import ./rules/grid
 
 // Where it waits, out of sight.
-const hook = vec2(grid.columns / 2, 330)
+const hook = vec2(grid.columns / 2, 400)
 
 // How far its wires reach from their middle.
 const reach = vec2(13, 18)
 
+// It can go faster than this once it's clear of the jar.
 const top_speed = 9.0
 
 // The routine lasts this many steps.
@@ -45,7 +46,8 @@ pub fn Whisk.step(edit self, hand: Vec2?, depth: F32) {
   }
 
   pull = (goal - @at) * 0.35
-  @velocity = pull.normalize_or_zero() * min(pull.length(), top_speed)
+  limit = top_speed + max(@at.y - grid.rows, 0) / 4
+  @velocity = pull.normalize_or_zero() * min(pull.length(), limit)
   @at += @velocity
   @twirl += @effort() * 0.25
 }

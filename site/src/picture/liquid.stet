@@ -1,16 +1,17 @@
 // The colors of the dressing.
-import shading { Rgb, Vec2, exp, mix, noise, rgb, saturate, sin, smoothstep, srgb, vec2, white }
+import shading { Rgb, Vec2, exp, floor, noise, rgb, saturate, sin, smoothstep, srgb, vec2, white }
+import ./distance { covered }
 import ./shapes { Shape, Shapes, edge }
 import ../rules/grid
 
 pub const oil_color = srgb(0xdda514)
 pub const vinegar_color = srgb(0x80122b)
-pub const mustard_color = srgb(0xfff0a0)
+pub const paste_color = srgb(0xf5d868)
 
+const coat_color = srgb(0xfff0a0)
 const deep_oil = srgb(0x8f5406)
 const sunlit_oil = srgb(0xffd83a)
 const deep_vinegar = srgb(0x35061a)
-const cloudy_vinegar = srgb(0xe9b04a)
 
 // The way toward the window.
 const sunward = vec2(-0.6, 0.8)
@@ -37,23 +38,33 @@ pub fn color_at(shape: Shape, at: Vec2, blur: F32) -> Rgb {
   across = at.x / (grid.columns / 2) - 1
   glow = exp(-3 * (across - 0.25).powi(2)) * (0.55 + 0.45 * saturate(at.y / 70))
   is_oil = smoothstep(-0.18, 0.18, (shape.inside - edge) / blur)
-  liquid = vinegar_at(shape, at, glow).mix(oil_at(shape, glow), is_oil)
-  coated = liquid.mix(mustard_color * (0.7 + 0.3 * glow), coating(shape, blur))
+  clear = vinegar_at(shape, glow).mix(oil_at(shape, glow), is_oil)
+  liquid = clear.mix(paste_color * (0.6 + 0.4 * glow), specks(shape.haze, at, blur))
+  coated = liquid.mix(coat_color * (0.7 + 0.3 * glow), coating(shape, blur))
   (coated + white * (glint(shape.tilt) * is_oil)) * (1 - 0.5 * across.powi(8))
 }
 
-fn vinegar_at(shape: Shape, at: Vec2, glow: F32) -> Rgb {
+fn vinegar_at(shape: Shape, glow: F32) -> Rgb {
   clear = deep_vinegar.mix(vinegar_color * 1.35, glow)
-  cloud = 1 - exp(-shape.haze * (0.03 + 0.06 * shape.haze) * (0.4 + 1.2 * noise(at * 1.7)))
-  clear.mix(cloudy_vinegar, cloud) + rgb(0.16, 0.025, 0) * (shape.inside * glow)
+  clear + rgb(0.16, 0.025, 0) * ((shape.inside + 0.3 * shape.haze) * glow)
+}
+
+// Loose mustard is a scatter of specks, which grow with the haze until they run together as a
+// paste.
+fn specks(haze: F32, at: Vec2, blur: F32) -> F32 {
+  skewed = at.rotate(vec2(0.52, 0.3))
+  square = skewed.map(floor)
+  center = square + 0.22 + vec2(noise(square), noise(square + 31)) * 0.56
+  presence = saturate(haze * 0.7 - noise(square + 57))
+  dot = covered((skewed - center).length() - 0.19 * presence, blur * 0.5) * saturate(presence * 4)
+  max(dot, smoothstep(2, 9, haze))
 }
 
 // A droplet is a lens, which is dark at its rim and bright on the side away from the light.
 fn oil_at(shape: Shape, glow: F32) -> Rgb {
   body = deep_oil.mix(oil_color, 0.45 + 0.7 * glow)
   rimmed = body.mix(deep_oil, 0.8 * smoothstep(0.2, 1.1, shape.tilt.length()))
-  focused = rimmed.mix(sunlit_oil, 0.6 * smoothstep(0, 0.8, -shape.tilt.dot(sunward)))
-  focused.mix(mustard_color, 1 - exp(-0.12 * shape.haze.powi(2)))
+  rimmed.mix(sunlit_oil, 0.6 * smoothstep(0, 0.8, -shape.tilt.dot(sunward)))
 }
 
 fn glint(tilt: Vec2) -> F32 {

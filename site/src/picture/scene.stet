@@ -9,12 +9,12 @@ import ./room
 import ./shapes { Shapes }
 import ./sheet { Sheet }
 import ./stage { Stage }
+import ./wires { Pose }
 import ../kitchen { Kitchen, jar_count }
 import ../snapshot { Snapshot }
 
-pub fn draw(kitchen: Kitchen, canvas: HTMLCanvasElement) {
+pub fn draw(kitchen: Kitchen, canvas: HTMLCanvasElement, stage: Stage) {
   var frame = Frame.new(canvas)
-  stage = Stage(F32(frame.width) / F32(frame.height))
   blur = stage.size.y / F32(frame.height)
   (jars, time) = (kitchen.snapshots(), kitchen.time())
   shapes = Shapes.of(edit frame, Sheet.of(kitchen.cells()), haste(jars))
@@ -25,6 +25,7 @@ pub fn draw(kitchen: Kitchen, canvas: HTMLCanvasElement) {
     pass.camera = stage.camera()
     pass.fill(pixel => room.color_at(pixel.position_2d(), time, blur))
     draw_jars(edit pass, vessels, shapes, blur)
+    draw_whisks(edit pass, jars, stage, blur)
     pass.draw_quads(
       vessels,
       :add,
@@ -52,6 +53,16 @@ fn draw_jars(edit pass: RenderPass, vessels: gpu.Buffer<Vessel>, shapes: Shapes,
     :alpha,
     glass.quad,
     (pixel, jar) => glass.contents_at(jar, shapes, within(jar, pixel), blur),
+  )
+}
+
+fn draw_whisks(edit pass: RenderPass, jars: [Snapshot], stage: Stage, blur: F32) {
+  poses = List.filled_by(jar_count, k => Pose(stage.origin(k), jars[k].whisk_at, jars[k].twirl))
+  pass.draw_quads(
+    gpu.Buffer.of(poses),
+    :alpha,
+    pose => pose.quad(),
+    (pixel, pose) => pose.color_at(pixel.position_2d(), blur),
   )
 }
 

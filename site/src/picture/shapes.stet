@@ -11,7 +11,7 @@ import ../rules/grid
 const fineness = 3
 
 // Blurring shrinks a small droplet, so the edge is drawn a little outside the halfway mark.
-pub const edge = 0.43
+pub const edge = 0.42
 
 // `inside` passes `edge` at a droplet's edge. `tilt` points outward, and is about 1 long there.
 // `coat` is how much of the nearby border is coated, and `haze` is how many loose grains there are
@@ -154,7 +154,7 @@ fn largest_share(sheet: Sheet, corners: [Spot; 4], x: i32, y: i32, part: Vec2) -
   var shares: [F32; 4] = [0; 4], oil: F32 = 0, total: F32 = 0.0001
   for dy in i32(-3)..=4 {
     for dx in i32(-3)..=4 {
-      (cell, weight) = (sheet.at(x +% dx, y +% dy), bell(vec2(F32(dx), F32(dy)) - part, 3.5))
+      (cell, weight) = (sheet.at(x +% dx, y +% dy), bell(vec2(F32(dx), F32(dy)) - part, 3.3))
       if not cell.has_liquid() { continue }
       total += weight
       if cell.is_oil() { oil += weight }
@@ -165,5 +165,5 @@ fn largest_share(sheet: Sheet, corners: [Spot; 4], x: i32, y: i32, part: Vec2) -
   }
 
   largest = max(max(shares[0], shares[1]), max(shares[2], shares[3]))
-  (largest - 0.3 * (oil - largest)) / total
+  largest / total - 0.6 * ((oil - largest) / total).powi(2)
 }

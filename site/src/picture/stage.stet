@@ -1,6 +1,6 @@
 // Where the jars stand in the picture. Its unit is one cell, and y runs up from the jars' floors.
 import shading { Camera2d, Vec2, vec2 }
-import ../kitchen { JarIndex, jar_count }
+import ../kitchen { Hand, JarIndex, jar_count }
 import ../rules/grid
 
 const least_height = 205.0
@@ -26,4 +26,13 @@ pub fn Stage.camera(self) -> Camera2d {
 // width.
 pub fn Stage.origin(self, jar: JarIndex) -> Vec2 {
   vec2((F32(jar) + 0.5) * @size.x / jar_count - grid.columns / 2, 0)
+}
+
+// `uv` runs from (0, 0) at the picture's top left to (1, 1).
+pub fn Stage.point_at(self, uv: Vec2) -> Vec2 { @camera().top_left + uv * @camera().size }
+
+// A hand holds the whisk of the nearest jar.
+pub fn Stage.hand_at(self, uv: Vec2) -> Hand {
+  jar = (uv.x * jar_count).to_int_clamped(0, jar_count - 1)
+  Hand { jar, at: @point_at(uv) - @origin(jar) }
 }
