@@ -1,82 +1,53 @@
-// The page: it steps the kitchen 60 times a second, and draws it.
+// The page: a picture of the jars, with a bar above it and a card below each jar.
 import browser
-import gpu
-import graphics
-import shading { Vec2, vec2 }
+import icons { Icon }
 import site
-import ./jar { steps_per_second }
-import ./kitchen { Kitchen }
-import ./picture/scene
-import ./picture/stage { Stage }
+import widgets/tooltips
+import ./page/card { Card }
+import ./page/session
 
 const config = site.Config { wasm: ["site/src/kitchen"] }
 
-var screen: HTMLCanvasElement? = none
-var has_gpu: Bool? = none
-
-// `pointer` runs from (0, 0) to (1, 1) across the canvas.
-var pointer = Vec2.zero()
-var is_pressed = false
-
-fn follow(event: PointerEvent) {
-  @pointer = vec2(F32(event.x / max(event.width, 1)), F32(event.y / max(event.height, 1)))
-}
-
-fn press(event: PointerEvent) {
-  follow(event)
-  @is_pressed = event.button == 0
-}
-
-// A browser may take its GPU away, as after a long sleep, and then have none for a while.
-task find_gpu {
-  loop {
-    @has_gpu = await gpu.start()
-    if @has_gpu == true {
-      await gpu.lost()
-      @has_gpu = none
-    }
-
-    await sleep(2s)
-  }
-}
-
-// The kitchen isn't kept on the GPU, so it outlasts the loss of one.
-task play {
-  var kitchen = Kitchen()
-  kitchen.whisk_all()
-  var last_frame = await Window.next_frame(), steps_due = 0.25
-  loop {
-    now = await Window.next_frame()
-    seconds = (now - replace(edit last_frame, now)) / 1000
-    canvas = @screen else continue
-    if @has_gpu != true { continue }
-
-    // A slow machine lets the kitchen's time fall behind, and doesn't try to catch up.
-    steps_due = min(steps_due + seconds * steps_per_second, 2.25)
-    if steps_due < 1 { continue }
-
-    graphics.resize_to_display(canvas)
-    stage = Stage(F32(canvas.width) / F32(max(canvas.height, 1)))
-    while steps_due >= 1 {
-      kitchen.step(if @is_pressed { stage.hand_at(@pointer) } else { none })
-      steps_due -= 1
-    }
-
-    scene.draw(kitchen, canvas, stage)
-  }
-}
-
 view Page() {
-  <main>
-    <canvas
-      role="img"
-      aria-label="Four jars of oil and vinegar"
-      on.mount={@screen = element}
-      on.pointerdown={press(event)}
-      on.pointermove={follow(event)}
-      on.pointerup={@is_pressed = false}
-      on.pointercancel={@is_pressed = false}
-    ></canvas>
-    if @has_gpu == false { <p>"This page needs WebGPU."</p> }
+  <main class="dark">
+    <TopBar/>
+    <div class="counter">
+      <Picture/>
+      for jar, reading in session.readings key jar {
+        <Card jar={jar} reading={reading} on.order={session.give(value)}/>
+      }
+    </div>
+    if session.has_gpu == false { <p class="alert no-gpu">"This page needs WebGPU."</p> }
+    <tooltips.Tooltips/>
   </main>
+}
+
+view TopBar() {
+  <header>
+    <hgroup>
+      <h1>"Oil, Vinegar and Mustard"</h1>
+      <p>"Drag in a jar to whisk it. Which recipe stays blended longest?"</p>
+    </hgroup>
+    <div class="row">
+      <button
+        class="primary"
+        data-tip="Every jar gets the same strokes."
+        on.click={session.give(:whisk_all)}
+      >
+        <Icon name={icons.tornado}/>"Whisk all"
+      </button>
+    </div>
+  </header>
+}
+
+view Picture() {
+  <canvas
+    role="img"
+    aria-label="Four glass jars of golden oil and red vinegar, on a kitchen counter"
+    on.mount={session.draw_on(element)}
+    on.pointerdown={session.press(event)}
+    on.pointermove={session.follow(event)}
+    on.pointerup={session.release()}
+    on.pointercancel={session.release()}
+  ></canvas>
 }

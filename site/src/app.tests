@@ -116,3 +116,48 @@ test "the picture comes back after the GPU is lost" {
   look(tab)
   expect is_vinegar(color_in(tab, 0, 50, 6))
 }
+
+test "the cards time each recipe, and the plain one separates first" {
+  set_time_limit(240s)
+  tab = open_kitchen()
+  expect tab.texts(css(".verdict")) == List.filled(4, "Separated")
+  expect tab.texts(css(".droplets")) == List.filled(4, "1 droplet")
+  expect tab.texts(css(".clock")) == List.filled(4, "–:––")
+
+  // The whisks come out after six and a half seconds.
+  wait(25s)
+  expect tab.texts(css(".verdict")) == ["Separated after", "Blended", "Blended", "Blended"]
+  clocks = tab.texts(css(".clock"))
+  expect "0:03" < clocks[0] < "0:18" and clocks[1..] == ["0:18", "0:18", "0:18"]
+  coated = tab.texts(css(".coverage")).filter_map(text => text.cut('%').0.to_int())
+  expect coated[0] == 0 and 0 < coated[1] < coated[2] < coated[3] <= 100
+
+  // The largest droplet's segment has passed the mark only in the jar that has separated.
+  has_passed = List.filled_by(4, jar => {
+    card = ".jar:nth-of-type({jar + 1})"
+    largest = tab.bounding_box(css("{card} .droplet:first-child"))
+    largest.x + largest.width >= tab.bounding_box(css("{card} .mark")).x
+  })
+
+  expect has_passed == [true, false, false, false]
+  tab.click("Whisk jar 2")
+  wait(1s)
+  expect tab.texts(css(".clock")) == [clocks[0], "0:00", "0:19", "0:19"]
+
+  whisk_by_hand(tab, 0)
+  expect tab.texts(css(".verdict"))[0] == "Blended"
+  tab.click("Whisk all")
+  wait(1s)
+  expect tab.texts(css(".clock")) == List.filled(4, "0:00")
+}
+
+fn whisk_by_hand(tab: BrowserTab, jar: Int) {
+  point_in(tab, jar, 44, 60)
+  tab.pointer_down()
+  for k in 0..30 {
+    point_in(tab, jar, 44 + 28 * F64(k).cos(), 55 + 28 * F64(k).sin())
+    wait(100ms)
+  }
+
+  tab.pointer_up()
+}

@@ -11,6 +11,7 @@ import ./recipe { Recipe }
 import ./rules/census { Census }
 import ./rules/dressing { Dressing, first_droplet, vinegar }
 import ./rules/grid
+import ./rules/stopwatch { Stopwatch }
 import ./whisk { Whisk }
 
 pub const steps_per_second = 60
@@ -26,6 +27,7 @@ pub type Jar {
   pub readonly census: Census,
   pub readonly whisk: Whisk = Whisk(),
   pub readonly agitation: F32 = 0,
+  pub readonly stopwatch: Stopwatch = :unset,
   flow: Current = Current(),
   dice: Dice,
   age: Int,
@@ -65,7 +67,7 @@ pub fn Jar.step(edit self, hand: Vec2?) {
   claim @mix.amounts == old @mix.amounts
 
   @age += 1
-  @beat(hand)
+  is_whisked = @beat(hand)
   @flow.step(@mix)
   streamlines.carry(edit @mix, @flow, F32((F64(@age) * golden_ratio).floor_mod(1)))
   tearing.tear(edit @mix, @census, @flow, edit @dice)
@@ -75,12 +77,16 @@ pub fn Jar.step(edit self, hand: Vec2?) {
     @census = Census.of(edit @mix)
     joining.burst_films(edit @mix, @census, F64(1 - @agitation), edit @dice)
   }
+
+  @stopwatch = @stopwatch.after_step(is_whisked, @census.is_separated())
 }
 
-fn Jar.beat(edit self, hand: Vec2?) {
+// Returns whether the whisk is moving through the dressing.
+fn Jar.beat(edit self, hand: Vec2?) -> Bool {
   @whisk.step(hand, @depth())
   @agitation = saturate(@agitation - 1 / (3.0 * steps_per_second))
-  stir = @whisk.stir(@depth()) else return
+  stir = @whisk.stir(@depth()) else return false
   @flow.stir(stir)
   @agitation = saturate(@agitation + stir.velocity.length_squared() * 0.02)
+  stir.velocity.length() > 0.1
 }

@@ -1,7 +1,8 @@
 // The jars that stand side by side. The page runs this module as Wasm, which is several times
 // faster here than JavaScript.
 import shading { Vec2 }
-import ./jar { Jar, steps_per_second }
+import ./jar { Jar }
+import ./reading { Reading }
 import ./recipe { Recipe }
 import ./rules/grid
 import ./snapshot { Cell, Snapshot }
@@ -12,6 +13,9 @@ pub type JarIndex = Int where 0 <= it < jar_count
 
 // Where the cook is holding a jar's whisk, in that jar's cells.
 pub data Hand { jar: JarIndex, at: Vec2 }
+
+// What the cook can ask for with the page's buttons.
+pub type Order = whisk_all | whisk(JarIndex)
 
 pub unique type Kitchen { jars: List<Jar>, age: Int = 0 }
 
@@ -25,8 +29,11 @@ export fn Kitchen.new() -> Kitchen {
   Kitchen { jars }
 }
 
-export fn Kitchen.whisk_all(edit self) {
-  for edit jar in @jars { jar.start_whisking() }
+export fn Kitchen.obey(edit self, order: Order) {
+  match order {
+    :whisk_all => for edit jar in @jars { jar.start_whisking() }
+    :whisk(index) => @jars[index].start_whisking()
+  }
 }
 
 export fn Kitchen.step(edit self, hand: Hand?) {
@@ -36,8 +43,9 @@ export fn Kitchen.step(edit self, hand: Hand?) {
   }
 }
 
-// The seconds that have passed.
-export fn Kitchen.time(self) -> F32 { F32(@age) / steps_per_second }
+export fn Kitchen.steps_taken(self) -> Int { @age }
+
+export fn Kitchen.readings(self) -> List<Reading> { @jars.map(Reading.of) }
 
 export fn Kitchen.snapshots(self) -> List<Snapshot> { @jars.map(Snapshot.of) }
 

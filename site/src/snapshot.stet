@@ -1,4 +1,4 @@
-// What can be seen of a jar at one moment. The picture and the page get only this.
+// What can be seen of a jar at one moment. The picture gets only this.
 import shading { Vec2 }
 import ./jar { Jar }
 import ./rules/dressing { Dressing }

@@ -10,13 +10,14 @@ import ./shapes { Shapes }
 import ./sheet { Sheet }
 import ./stage { Stage }
 import ./wires { Pose }
+import ../jar { steps_per_second }
 import ../kitchen { Kitchen, jar_count }
 import ../snapshot { Snapshot }
 
 pub fn draw(kitchen: Kitchen, canvas: HTMLCanvasElement, stage: Stage) {
   var frame = Frame.new(canvas)
   blur = stage.size.y / F32(frame.height)
-  (jars, time) = (kitchen.snapshots(), kitchen.time())
+  (jars, time) = (kitchen.snapshots(), F32(kitchen.steps_taken()) / steps_per_second)
   shapes = Shapes.of(edit frame, Sheet.of(kitchen.cells()), haste(jars))
   vessels =
     gpu.Buffer.of(List.filled_by(jar_count, index => vessel(jars[index], index, stage, time)))

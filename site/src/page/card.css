@@ -1,0 +1,27 @@
+.jar {
+  display: grid;
+  gap: 0.4rem;
+  justify-self: center;
+  width: min(100% - 1.25rem, 19rem);
+  font-variant-numeric: tabular-nums;
+}
+
+h2, .measures {
+  display: flex;
+  justify-content: space-between;
+  align-items: baseline;
+  margin: 0;
+  white-space: nowrap;
+}
+
+h2 { font-size: 1.05rem; font-weight: 400; color: var(--oil); }
+.separated h2 { color: var(--vinegar); }
+.clock { font: 300 1.75rem/1.1 var(--font-sans); font-variant-numeric: tabular-nums; }
+.measures { font-size: 0.75rem; color: var(--muted-foreground); }
+
+.sizes { position: relative; display: flex; height: 0.7rem; border-radius: 1rem; background: #4d1020; }
+.droplet { flex: none; border-radius: 1rem; background: var(--oil); box-shadow: inset -1px 0 #4d1020; }
+.rest { flex: 1; border-radius: 0 1rem 1rem 0; background: radial-gradient(var(--oil) 45%, #0000 60%) 0 0 / 3.7px 3.7px; }
+.mark { position: absolute; inset-block: -3px; width: 2px; background: var(--foreground); }
+
+.actions { display: grid; grid-auto-flow: column; grid-auto-columns: 1fr; gap: 0.25rem; }

@@ -1,0 +1,46 @@
+// The card below a jar, with its measurements, its recipe and its buttons.
+import icons { Icon }
+import ./wording
+import ../kitchen { JarIndex, Order }
+import ../reading { Reading }
+import ../rules/separation { pooled_percent }
+
+pub view Card(jar: JarIndex, reading: Reading, on.order: Order) {
+  <section class="jar" class.separated={reading.is_separated} aria-label="Jar {jar + 1}">
+    <h2>
+      <span class="verdict">{wording.verdict(reading)}</span>
+      <span class="clock">{wording.clock(reading)}</span>
+    </h2>
+    <SizeBar sizes={reading.sizes}/>
+    <p class="measures">
+      <span class="droplets">{reading.sizes.size.with_noun("droplet", "droplets")}</span>
+      <span class="coverage">"{(reading.coverage * 100).to_fixed(0)}% of edge coated"</span>
+    </p>
+    <p class="recipe">
+      "{reading.recipe.oil} oil, {reading.recipe.vinegar} vinegar, {reading.recipe.mustard} mustard"
+    </p>
+    <div class="actions">
+      <button class="ghost small" aria-label="Whisk jar {jar + 1}" on.click={on.order(:whisk(jar))}>
+        <Icon name={icons.tornado}/>"Whisk"
+      </button>
+    </div>
+  </section>
+}
+
+const most_segments = 50
+
+// All the oil, shared out among its droplets. The smallest ones share the last segment.
+view SizeBar(sizes: [u16]) {
+  (oil, drawn) = (F64(sizes.sum(size => Int(size))), sizes[..min(sizes.size, most_segments)])
+
+  <div
+    class="sizes"
+    data-tip="The oil, droplet by droplet. It has separated when the largest reaches the mark."
+  >
+    for k, size in drawn key k {
+      <span class="droplet" style.width="{100 * F64(size) / oil}%"></span>
+    }
+    <span class="rest"></span>
+    <span class="mark" style.left="{pooled_percent}%"></span>
+  </div>
+}

@@ -1,0 +1,83 @@
+// The page's state, and the loop that steps the kitchen 60 times a second and draws it.
+import browser
+import gpu
+import graphics
+import shading { Vec2, vec2 }
+import ../jar { steps_per_second }
+import ../kitchen { Kitchen, Order }
+import ../picture/scene
+import ../picture/stage { Stage }
+import ../reading { Reading }
+
+// Figures that changed on every frame would be hard to read.
+const steps_per_reading = 10
+
+pub var has_gpu: Bool? = none
+pub var readings: List<Reading> = []
+
+var screen: HTMLCanvasElement? = none
+var orders: List<Order> = [:whisk_all]
+
+// `pointer` runs from (0, 0) to (1, 1) across the canvas.
+var pointer = Vec2.zero()
+var is_pressed = false
+
+pub fn draw_on(canvas: HTMLCanvasElement) { @screen = canvas }
+
+pub fn give(order: Order) { @orders.push(order) }
+
+pub fn follow(event: PointerEvent) {
+  @pointer = vec2(F32(event.x / max(event.width, 1)), F32(event.y / max(event.height, 1)))
+}
+
+pub fn press(event: PointerEvent) {
+  follow(event)
+  @is_pressed = event.button == 0
+}
+
+pub fn release() { @is_pressed = false }
+
+// A browser may take its GPU away, as after a long sleep, and then have none for a while.
+task find_gpu {
+  loop {
+    @has_gpu = await gpu.start()
+    if @has_gpu == true {
+      await gpu.lost()
+      @has_gpu = none
+    }
+
+    await sleep(2s)
+  }
+}
+
+// The kitchen isn't kept on the GPU, so it outlasts the loss of one.
+task play {
+  var kitchen = Kitchen()
+  @readings = kitchen.readings()
+  var last_frame = await Window.next_frame(), steps_due = 0.25
+  loop {
+    now = await Window.next_frame()
+    seconds = (now - replace(edit last_frame, now)) / 1000
+    canvas = @screen else continue
+    if @has_gpu != true { continue }
+
+    // A slow machine lets the kitchen's time fall behind, and doesn't try to catch up.
+    steps_due = min(steps_due + seconds * steps_per_second, 2.25)
+    if steps_due < 1 { continue }
+
+    graphics.resize_to_display(canvas)
+    stage = Stage(F32(max(canvas.width, 1)) / F32(max(canvas.height, 1)))
+    while steps_due >= 1 {
+      advance(edit kitchen, stage)
+      steps_due -= 1
+    }
+
+    scene.draw(kitchen, canvas, stage)
+  }
+}
+
+fn advance(edit kitchen: Kitchen, stage: Stage) {
+  while not @orders.is_empty() { kitchen.obey(@orders.remove(0)) }
+  kitchen.step(if @is_pressed { stage.hand_at(@pointer) } else { none })
+  if kitchen.steps_taken() % steps_per_reading == 0 { @readings = kitchen.readings() }
+}

@@ -1,0 +1,23 @@
+// How the page puts a jar's measurements into words.
+import ../jar { steps_per_second }
+import ../reading { Reading }
+
+pub fn minutes_and_seconds(steps: Int) -> Text {
+  seconds = steps / steps_per_second
+  "{seconds / 60}:{(seconds % 60).zero_pad(2)}"
+}
+
+expect minutes_and_seconds(59) == "0:00"
+expect minutes_and_seconds(65 * 60) == "1:05"
+
+pub fn verdict(reading: Reading) -> Text {
+  if not reading.is_separated { return "Blended" }
+  if reading.stopwatch is :stopped(_) { "Separated after" } else { "Separated" }
+}
+
+pub fn clock(reading: Reading) -> Text {
+  match reading.stopwatch {
+    :unset => "–:––"
+    :running(steps) | :stopped(steps) => minutes_and_seconds(steps)
+  }
+}
