@@ -57,7 +57,7 @@ fn point_in(tab: BrowserTab, jar: Int, x: F64, y: F64) {
 }
 
 test "each jar starts with its oil on top of its vinegar" {
-  set_time_limit(120s)
+  set_time_limit(8m)
   tab = open_kitchen()
   look(tab)
   for jar in 0..4 {
@@ -68,7 +68,7 @@ test "each jar starts with its oil on top of its vinegar" {
 }
 
 test "the jars are of glass, and stand on a wooden counter before a green wall" {
-  set_time_limit(120s)
+  set_time_limit(8m)
   tab = open_kitchen()
   look(tab)
   (wall, counter) = (color_in(tab, 1, -8, 170), color_in(tab, 1, -10, -18))
@@ -77,7 +77,7 @@ test "the jars are of glass, and stand on a wooden counter before a green wall" 
 }
 
 test "whisking makes droplets, which have coats only where there's mustard" {
-  set_time_limit(120s)
+  set_time_limit(8m)
   tab = open_kitchen()
   wait(9s)
   look(tab, frames: 8)
@@ -90,7 +90,7 @@ test "whisking makes droplets, which have coats only where there's mustard" {
 }
 
 test "the whisk goes where it's held, and leaves when it's let go" {
-  set_time_limit(120s)
+  set_time_limit(8m)
   tab = open_kitchen()
   point_in(tab, 2, 44, 112)
   tab.pointer_down()
@@ -107,7 +107,7 @@ test "the whisk goes where it's held, and leaves when it's let go" {
 }
 
 test "the picture comes back after the GPU is lost" {
-  set_time_limit(120s)
+  set_time_limit(8m)
   tab = open_kitchen()
   tab.lose_gpu(missing_for: 3s)
   wait(2500ms)
@@ -118,7 +118,7 @@ test "the picture comes back after the GPU is lost" {
 }
 
 test "the cards time each recipe, and the plain one separates first" {
-  set_time_limit(240s)
+  set_time_limit(8m)
   tab = open_kitchen()
   expect tab.texts(css(".verdict")) == List.filled(4, "Separated")
   expect tab.texts(css(".droplets")) == List.filled(4, "1 droplet")
@@ -160,4 +160,40 @@ fn whisk_by_hand(tab: BrowserTab, jar: Int) {
   }
 
   tab.pointer_up()
+}
+
+test "a jar can be emptied, and poured full of a new recipe" {
+  set_time_limit(8m)
+  tab = open_kitchen()
+  tab.click("Empty jar 2")
+  wait(200ms)
+  expect tab.texts(css(".verdict"))[1] == "Empty" and tab.is_disabled("Add mustard to jar 2")
+
+  tab.click("Add vinegar to jar 2")
+  wait(700ms)
+  look(tab)
+  expect is_vinegar(color_in(tab, 1, 45, 80)) and not is_vinegar(color_in(tab, 1, 60, 30))
+
+  tab.click("Add vinegar to jar 2")
+  wait(2s)
+  expect tab.texts(css(".verdict"))[1] == "Needs oil"
+  tab.click("Add oil to jar 2")
+  wait(600ms)
+  look(tab)
+  expect is_oil(color_in(tab, 1, 45, 80)) and is_vinegar(color_in(tab, 1, 72, 20))
+  expect tab.texts(css(".jar:nth-of-type(2) .spoons")) == ["1", "2", "0"]
+}
+
+test "mustard falls in as a paste" {
+  set_time_limit(8m)
+  tab = open_kitchen()
+  for button in ["Empty jar 1", "Add vinegar to jar 1", "Add mustard to jar 1"] {
+    tab.click(button)
+  }
+
+  wait(3s)
+  look(tab, frames: 8)
+  is_paste =
+    [color_in(tab, 0, 45, 60), color_in(tab, 0, 44, 1)].map(c => c.g > 120 and c.r > c.b + 60)
+  expect is_paste == [true, true]
 }

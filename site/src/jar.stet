@@ -4,10 +4,11 @@ import ./motion/current { Current }
 import ./motion/dice { Dice }
 import ./motion/joining
 import ./motion/mustard
+import ./motion/pouring { Stream }
 import ./motion/settling
 import ./motion/streamlines
 import ./motion/tearing
-import ./recipe { Recipe }
+import ./recipe { Ingredient, Recipe }
 import ./rules/census { Census }
 import ./rules/dressing { Dressing, first_droplet, vinegar }
 import ./rules/grid
@@ -28,13 +29,18 @@ pub type Jar {
   pub readonly whisk: Whisk = Whisk(),
   pub readonly agitation: F32 = 0,
   pub readonly stopwatch: Stopwatch = :unset,
+  pub readonly stream: Stream? = none,
   flow: Current = Current(),
   dice: Dice,
   age: Int,
 }
+  // It holds less than its recipe only until the rest has been poured in, and never holds more.
+  claim @mix.amounts.fit_in(@recipe.amounts())
 
 // Jars with different seeds take their censuses at different steps, which spreads the work out.
 pub fn Jar.new(recipe: Recipe, seed: u32) -> Jar {
+  claim result.recipe == recipe and result.mix.amounts == recipe.amounts()
+
   var mix = layered(recipe)
   census = Census.of(edit mix)
   Jar { recipe, mix, census, dice: Dice(seed), age: seed }
@@ -42,9 +48,13 @@ pub fn Jar.new(recipe: Recipe, seed: u32) -> Jar {
 
 // The oil lies on the vinegar, and the mustard is spread through the lower layer.
 fn layered(recipe: Recipe) -> Dressing {
+  claim result.amounts == recipe.amounts()
+
   amounts = recipe.amounts()
   var mix = Dressing()
-  for k in 0..amounts.vinegar + amounts.oil {
+  for k in 0..amounts.liquid() {
+    invariant mix.amounts.vinegar == min(k, amounts.vinegar) and mix.amounts.liquid() == k
+
     mix.add_liquid(grid.nth_place(k), if k < amounts.vinegar { vinegar } else { first_droplet })
   }
 
@@ -57,14 +67,36 @@ fn layered(recipe: Recipe) -> Dressing {
 }
 
 // How high the liquid stands, in cells.
-pub fn Jar.depth(self) -> F32 { F32(@mix.amounts.oil + @mix.amounts.vinegar) / grid.columns }
+pub fn Jar.depth(self) -> F32 { F32(@mix.amounts.liquid()) / grid.columns }
 
 pub fn Jar.start_whisking(edit self) { @whisk.start_routine() }
+
+pub fn Jar.add_spoonful(edit self, ingredient: Ingredient) {
+  if @recipe.with_more(ingredient) is some(richer) { (@recipe, @stopwatch) = (richer, :unset) }
+}
+
+// Pours in a little more of whatever the recipe still calls for.
+pub fn Jar.pour(edit self) {
+  claim @recipe == old @recipe and (old @mix.amounts).fit_in(@mix.amounts)
+
+  wanted = @recipe.amounts()
+  if @stream is none { @stream = pouring.next_stream(@mix.amounts, wanted) }
+  stream = @stream else return
+  if stream.head <= @depth() {
+    pouring.land(edit @mix, stream.ingredient, wanted, edit @dice)
+    @flow.stir(pouring.plunge(@depth()))
+  }
+
+  @stream = stream.fallen(@depth(), pouring.lacking(@mix.amounts, wanted, stream.ingredient))
+
+  // A recipe is only timed once all of it has been whisked.
+  @stopwatch = :unset
+}
 
 // `hand` is where the cook is holding the whisk, if they are.
 pub fn Jar.step(edit self, hand: Vec2?) {
   // Neither whisking nor resting changes how much there is of anything.
-  claim @mix.amounts == old @mix.amounts
+  claim @mix.amounts == old @mix.amounts and @recipe == old @recipe
 
   @age += 1
   is_whisked = @beat(hand)

@@ -3,7 +3,7 @@
 import shading { Vec2 }
 import ./jar { Jar }
 import ./reading { Reading }
-import ./recipe { Recipe }
+import ./recipe { Ingredient, Recipe }
 import ./rules/grid
 import ./snapshot { Cell, Snapshot }
 
@@ -15,7 +15,7 @@ pub type JarIndex = Int where 0 <= it < jar_count
 pub data Hand { jar: JarIndex, at: Vec2 }
 
 // What the cook can ask for with the page's buttons.
-pub type Order = whisk_all | whisk(JarIndex)
+pub type Order = whisk_all | whisk(JarIndex) | add(JarIndex, Ingredient) | empty(JarIndex)
 
 pub unique type Kitchen { jars: List<Jar>, age: Int = 0 }
 
@@ -33,12 +33,25 @@ export fn Kitchen.obey(edit self, order: Order) {
   match order {
     :whisk_all => for edit jar in @jars { jar.start_whisking() }
     :whisk(index) => @jars[index].start_whisking()
+    :add(index, ingredient) => @jars[index].add_spoonful(ingredient)
+    :empty(index) =>
+      @jars[index] = Jar(Recipe { oil: 0, vinegar: 0, mustard: 0 }, u32.wrap(@age + index))
   }
 }
 
 export fn Kitchen.step(edit self, hand: Hand?) {
+  // Once a jar has its recipe, it keeps exactly that, wherever the hand goes.
+  claim every index, before in old @jars {
+    if before.mix.amounts == before.recipe.amounts() {
+      @jars[index].mix.amounts == before.mix.amounts
+    }
+  }
+
+  claim every index, before in old @jars { @jars[index].recipe == before.recipe }
+
   @age += 1
   for index, edit jar in @jars {
+    jar.pour()
     jar.step(if hand is some(held) and held.jar == index { held.at } else { none })
   }
 }

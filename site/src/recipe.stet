@@ -13,12 +13,35 @@ pub const grains_per_spoon = 1600
 pub type Spoons = Int where 0 <= it <= most_liquid
 
 pub data Recipe { oil: Spoons, vinegar: Spoons, mustard: Spoons }
-  where oil + vinegar <= most_liquid and mustard <= most_mustard
+  where oil + vinegar <= most_liquid
+    and mustard <= most_mustard
+    and (mustard == 0 or oil + vinegar > 0)
 
 pub fn Recipe.amounts(self) -> Amounts {
   Amounts {
     oil: @oil * cells_per_spoon,
     vinegar: @vinegar * cells_per_spoon,
     mustard: @mustard * grains_per_spoon,
+  }
+}
+
+pub type Ingredient = oil | vinegar | mustard
+
+pub fn Recipe.spoons(self, ingredient: Ingredient) -> Spoons {
+  match ingredient {
+    :oil => @oil
+    :vinegar => @vinegar
+    :mustard => @mustard
+  }
+}
+
+// This is none if the jar has no room for another spoonful, or no liquid for mustard to go in.
+pub fn Recipe.with_more(self, ingredient: Ingredient) -> Recipe? {
+  liquid = @oil + @vinegar
+  match ingredient {
+    :oil if liquid < most_liquid => Recipe { ..self, oil: @oil + 1 }
+    :vinegar if liquid < most_liquid => Recipe { ..self, vinegar: @vinegar + 1 }
+    :mustard if liquid > 0 and @mustard < most_mustard => Recipe { ..self, mustard: @mustard + 1 }
+    else => none
   }
 }

@@ -1,10 +1,11 @@
 // What can be seen of a jar at one moment. The picture gets only this.
 import shading { Vec2 }
 import ./jar { Jar }
+import ./motion/pouring { Stream }
 import ./rules/dressing { Dressing }
 import ./rules/grid { Place }
 
-pub data Snapshot { depth: F32, agitation: F32, whisk_at: Vec2, twirl: F32 }
+pub data Snapshot { depth: F32, agitation: F32, whisk_at: Vec2, twirl: F32, stream: Stream? }
 
 pub fn Snapshot.of(jar: Jar) -> Snapshot {
   Snapshot {
@@ -12,6 +13,7 @@ pub fn Snapshot.of(jar: Jar) -> Snapshot {
     agitation: jar.agitation,
     whisk_at: jar.whisk.at,
     twirl: jar.whisk.twirl,
+    stream: jar.stream,
   }
 }
 

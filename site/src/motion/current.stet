@@ -95,7 +95,7 @@ fn Current.apply(edit self, forces: [Vec2]) {
 }
 
 pub fn Current.step(edit self, liquid: Dressing) {
-  full_rows = (liquid.amounts.oil + liquid.amounts.vinegar) / grid.columns
+  full_rows = liquid.amounts.liquid() / grid.columns
   @depth = full_rows / spacing * spacing
   @drift()
   @apply(List.filled_by(node_count, node => vec2(0, buoyancy * oil_share(liquid, node))))

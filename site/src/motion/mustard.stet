@@ -32,7 +32,7 @@ fn wander(edit mix: Dressing, at: Place, neighbor: Place) {
   claim mix.amounts == old mix.amounts
 
   if mix.contents[neighbor] == vinegar {
-    mix.move_grains(at, neighbor, mix.loose[at] - mix.loose[at] / 2)
+    mix.move_grains(at, neighbor, larger_half(mix.loose[at]))
   } else if mix.is_border(neighbor) {
     mix.coat(neighbor, at)
   }
@@ -55,17 +55,20 @@ fn creep(edit mix: Dressing, at: Place, neighbor: Place) {
   }
 }
 
-// Mustard that has ended up inside a droplet comes loose, and makes for a border.
+// Mustard that has ended up inside a droplet comes loose, and makes for a border. If there's none
+// beside it, it slowly sinks.
 fn resurface(edit mix: Dressing, at: Place, edit dice: Dice) {
   claim mix.amounts == old mix.amounts
 
   mix.shed(at, mix.coats[at])
   first = dice.below(8)
-  var to = at
   for turn in first..first + 8 {
-    to = at + grid.around[turn % 8]
-    if mix.is_border(to) { break }
+    neighbor: Place = at + grid.around[turn % 8]
+    if mix.is_border(neighbor) { return mix.move_grains(at, neighbor, mix.loose[at]) }
   }
 
-  if mix.has_liquid(to) { mix.move_grains(at, to, mix.loose[at]) }
+  to: Place = at + (if dice.chance(0.4) { grid.down } else { grid.around[first] })
+  if mix.has_liquid(to) { mix.move_grains(at, to, larger_half(mix.loose[at])) }
 }
+
+fn larger_half(grains: u16) -> u16 { grains - grains / 2 }

@@ -22,6 +22,15 @@ h2 { font-size: 1.05rem; font-weight: 400; color: var(--oil); }
 .sizes { position: relative; display: flex; height: 0.7rem; border-radius: 1rem; background: #4d1020; }
 .droplet { flex: none; border-radius: 1rem; background: var(--oil); box-shadow: inset -1px 0 #4d1020; }
 .rest { flex: 1; border-radius: 0 1rem 1rem 0; background: radial-gradient(var(--oil) 45%, #0000 60%) 0 0 / 3.7px 3.7px; }
+.rest:first-child { background: none; }
 .mark { position: absolute; inset-block: -3px; width: 2px; background: var(--foreground); }
 
 .actions { display: grid; grid-auto-flow: column; grid-auto-columns: 1fr; gap: 0.25rem; }
+.actions button { gap: 0.3em; min-width: 0; padding-inline: 0.2rem; white-space: nowrap; }
+
+.recipe { grid-auto-columns: auto; }
+.spoons { font-size: 1.1em; }
+.add-oil { color: var(--oil); }
+.add-vinegar { color: var(--vinegar); }
+.add-mustard { color: var(--mustard); }
+.plus { color: var(--muted-foreground); }

@@ -3,6 +3,7 @@ import icons { Icon }
 import ./wording
 import ../kitchen { JarIndex, Order }
 import ../reading { Reading }
+import ../recipe { Ingredient }
 import ../rules/separation { pooled_percent }
 
 pub view Card(jar: JarIndex, reading: Reading, on.order: Order) {
@@ -16,12 +17,27 @@ pub view Card(jar: JarIndex, reading: Reading, on.order: Order) {
       <span class="droplets">{reading.sizes.size.with_noun("droplet", "droplets")}</span>
       <span class="coverage">"{(reading.coverage * 100).to_fixed(0)}% of edge coated"</span>
     </p>
-    <p class="recipe">
-      "{reading.recipe.oil} oil, {reading.recipe.vinegar} vinegar, {reading.recipe.mustard} mustard"
-    </p>
+    <div class="actions recipe">
+      for ingredient in Ingredient.all {
+        <button
+          class="small add-{ingredient.name}"
+          aria-label="Add {ingredient.name} to jar {jar + 1}"
+          data-tip="It has {reading.recipe.spoons(ingredient).with_noun("spoonful", "spoonfuls")}. Add one more."
+          disabled={reading.recipe.with_more(ingredient) is none}
+          on.click={on.order(:add(jar, ingredient))}
+        >
+          <b class="spoons">{reading.recipe.spoons(ingredient)}</b>
+          {ingredient.name}
+          <span class="plus">"+"</span>
+        </button>
+      }
+    </div>
     <div class="actions">
       <button class="ghost small" aria-label="Whisk jar {jar + 1}" on.click={on.order(:whisk(jar))}>
         <Icon name={icons.tornado}/>"Whisk"
+      </button>
+      <button class="ghost small" aria-label="Empty jar {jar + 1}" on.click={on.order(:empty(jar))}>
+        <Icon name={icons.rotate_ccw}/>"Empty"
       </button>
     </div>
   </section>

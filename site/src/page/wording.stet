@@ -11,6 +11,12 @@ expect minutes_and_seconds(59) == "0:00"
 expect minutes_and_seconds(65 * 60) == "1:05"
 
 pub fn verdict(reading: Reading) -> Text {
+  (has_oil, has_vinegar) = (not reading.sizes.is_empty(), reading.recipe.vinegar > 0)
+  if not has_vinegar {
+    return if has_oil { "Needs vinegar" } else { "Empty" }
+  }
+
+  if not has_oil { return "Needs oil" }
   if not reading.is_separated { return "Blended" }
   if reading.stopwatch is :stopped(_) { "Separated after" } else { "Separated" }
 }

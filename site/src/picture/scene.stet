@@ -9,6 +9,7 @@ import ./room
 import ./shapes { Shapes }
 import ./sheet { Sheet }
 import ./stage { Stage }
+import ./trickle { Trickle }
 import ./wires { Pose }
 import ../jar { steps_per_second }
 import ../kitchen { Kitchen, jar_count }
@@ -26,6 +27,7 @@ pub fn draw(kitchen: Kitchen, canvas: HTMLCanvasElement, stage: Stage) {
     pass.camera = stage.camera()
     pass.fill(pixel => room.color_at(pixel.position_2d(), time, blur))
     draw_jars(edit pass, vessels, shapes, blur)
+    draw_streams(edit pass, jars, stage, time, blur)
     draw_whisks(edit pass, jars, stage, blur)
     pass.draw_quads(
       vessels,
@@ -54,6 +56,20 @@ fn draw_jars(edit pass: RenderPass, vessels: gpu.Buffer<Vessel>, shapes: Shapes,
     :alpha,
     glass.quad,
     (pixel, jar) => glass.contents_at(jar, shapes, within(jar, pixel), blur),
+  )
+}
+
+fn draw_streams(edit pass: RenderPass, jars: [Snapshot], stage: Stage, time: F32, blur: F32) {
+  var trickles = List<Trickle>()
+  for index, jar in jars {
+    if jar.stream is some(stream) { trickles.push(Trickle(stage.origin(index), stream)) }
+  }
+
+  pass.draw_quads(
+    gpu.Buffer.of(trickles),
+    :alpha,
+    one => one.quad(),
+    (pixel, one) => one.color_at(pixel.position_2d(), time, blur),
   )
 }
 

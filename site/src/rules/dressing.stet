@@ -20,6 +20,12 @@ pub type Coat = u8 where it <= full_coat
 // Oil and vinegar are counted in cells, and mustard in grains.
 pub data Amounts { oil: Size = 0, vinegar: Size = 0, mustard: Size = 0 }
 
+pub fn Amounts.liquid(self) -> Int { @oil + @vinegar }
+
+pub fn Amounts.fit_in(self, limit: Amounts) -> Bool {
+  @oil <= limit.oil and @vinegar <= limit.vinegar and @mustard <= limit.mustard
+}
+
 // A grain of mustard is either in a cell's coat, or `loose` in its liquid. `amounts` is all that
 // has been put in.
 pub type Dressing {

@@ -1,0 +1,47 @@
+import shading { vec2 }
+import ./rules/samples { counted }
+
+fn run(edit kitchen: Kitchen, steps: Int, hand: Hand? = none) {
+  for _ in 0..steps { kitchen.step(hand) }
+}
+
+fn bare_kitchen() -> Kitchen {
+  var kitchen = Kitchen()
+  for jar in 0..jar_count { kitchen.obey(:empty(jar)) }
+  kitchen
+}
+
+test "spoonfuls arrive in full and in the right jar, even while it's being whisked" {
+  set_time_limit(120s)
+  var kitchen = bare_kitchen()
+  for ingredient in [Ingredient.mustard, :vinegar, :oil, :mustard, :oil] {
+    kitchen.obey(:add(2, ingredient))
+  }
+
+  kitchen.obey(:whisk_all)
+  run(edit kitchen, 400)
+
+  // The first spoonful of mustard was refused, as the jar was dry.
+  expect kitchen.jars[2].recipe == Recipe { oil: 2, vinegar: 1, mustard: 1 }
+  amounts = counted(kitchen.jars[2].mix)
+  expect (amounts.oil, amounts.vinegar, amounts.mustard) == (2112, 1056, 1600)
+  expect kitchen.jars.map(jar => jar.depth()) == [0, 0, 36, 0]
+}
+
+test "wild whisking spills nothing from a jar that's filled to the brim" {
+  set_time_limit(120s)
+  var kitchen = bare_kitchen()
+  kitchen.jars[0] = Jar(Recipe { oil: 4, vinegar: 4, mustard: 5 }, 7)
+  for _ in 0..3 {
+    for ingredient in Ingredient.all { kitchen.obey(:add(0, ingredient)) }
+  }
+
+  // The hand leaps about, and often leaves the jar.
+  for k in 0..120 {
+    at = vec2(shading.random(k), shading.random(k + 500)) * 200 - 60
+    run(edit kitchen, 5, hand: Hand { jar: 0, at })
+  }
+
+  amounts = counted(kitchen.jars[0].mix)
+  expect (amounts.oil, amounts.vinegar, amounts.mustard) == (5280, 5280, 9600)
+}
