@@ -132,11 +132,12 @@ test "the cards time each recipe, and the plain one separates first" {
   coated = tab.texts(css(".coverage")).filter_map(text => text.cut('%').0.to_int())
   expect coated[0] == 0 and 0 < coated[1] < coated[2] < coated[3] <= 100
 
-  // The largest droplet's segment has passed the mark only in the jar that has separated.
+  // The pools' segments have passed the mark only in the jar that has separated.
   has_passed = List.filled_by(4, jar => {
     card = ".jar:nth-of-type({jar + 1})"
-    largest = tab.bounding_box(css("{card} .droplet:first-child"))
-    largest.x + largest.width >= tab.bounding_box(css("{card} .mark")).x
+    mark = tab.bounding_box(css("{card} .mark"))
+    pools = css("{card} .pool")
+    tab.count(pools) > 0 and tab.bounding_boxes(pools).any(pool => pool.x + pool.width >= mark.x)
   })
 
   expect has_passed == [true, false, false, false]

@@ -21,6 +21,7 @@ h2 { font-size: 1.05rem; font-weight: 400; color: var(--oil); }
 
 .sizes { position: relative; display: flex; height: 0.7rem; border-radius: 1rem; background: #4d1020; }
 .droplet { flex: none; border-radius: 1rem; background: var(--oil); box-shadow: inset -1px 0 #4d1020; }
+.pool { background: var(--vinegar); }
 .rest { flex: 1; border-radius: 0 1rem 1rem 0; background: radial-gradient(var(--oil) 45%, #0000 60%) 0 0 / 3.7px 3.7px; }
 .rest:first-child { background: none; }
 .mark { position: absolute; inset-block: -3px; width: 2px; background: var(--foreground); }

@@ -4,7 +4,7 @@ import ./wording
 import ../kitchen { JarIndex, Order }
 import ../reading { Reading }
 import ../recipe { Ingredient }
-import ../rules/separation { pooled_percent }
+import ../rules/separation { is_pool, pooled_percent }
 
 pub view Card(jar: JarIndex, reading: Reading, on.order: Order) {
   <section class="jar" class.separated={reading.is_separated} aria-label="Jar {jar + 1}">
@@ -47,14 +47,18 @@ const most_segments = 50
 
 // All the oil, shared out among its droplets. The smallest ones share the last segment.
 view SizeBar(sizes: [u16]) {
-  (oil, drawn) = (F64(sizes.sum(size => Int(size))), sizes[..min(sizes.size, most_segments)])
+  (oil, drawn) = (sizes.sum(size => Int(size)), sizes[..min(sizes.size, most_segments)])
 
   <div
     class="sizes"
-    data-tip="The oil, droplet by droplet. It has separated when the largest reaches the mark."
+    data-tip="The oil, droplet by droplet. It has separated when its pools, in pink, reach the mark."
   >
     for k, size in drawn key k {
-      <span class="droplet" style.width="{100 * F64(size) / oil}%"></span>
+      <span
+        class="droplet"
+        class.pool={is_pool(size, oil)}
+        style.width="{100 * F64(size) / F64(oil)}%"
+      ></span>
     }
     <span class="rest"></span>
     <span class="mark" style.left="{pooled_percent}%"></span>

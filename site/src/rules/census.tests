@@ -13,7 +13,11 @@ test "droplets that are pressed together are still two" {
   var mix = painted(5, (x, _) => if x < 44 { first_droplet + 1 } else { first_droplet })
   census = Census.of(edit mix)
   expect census.sizes == [220, 220]
-  expect not census.is_separated()
+}
+
+test "oil in many stripes hasn't separated" {
+  var mix = painted(5, (x, _) => if x % 8 < 4 { first_droplet } else { vinegar })
+  expect not Census.of(edit mix).is_separated()
 }
 
 test "coverage is the share of the border's room that's taken" {
