@@ -122,7 +122,7 @@ test "the cards time each recipe, and the plain one separates first" {
   tab = open_kitchen()
   expect tab.texts(css(".verdict")) == List.filled(4, "Separated")
   expect tab.texts(css(".droplets")) == List.filled(4, "1 droplet")
-  expect tab.texts(css(".clock")) == List.filled(4, "–:––")
+  expect tab.texts(css(".clock")) == List.filled(4, "not timed")
 
   // The whisks come out after six and a half seconds.
   wait(25s)

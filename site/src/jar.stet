@@ -84,7 +84,9 @@ pub fn Jar.pour(edit self) {
   stream = @stream else return
   if stream.head <= @depth() {
     pouring.land(edit @mix, stream.ingredient, wanted, edit @dice)
-    @flow.stir(pouring.plunge(@depth()))
+
+    // Mustard is too thick to splash, and sinks as a dollop.
+    if stream.ingredient != :mustard { @flow.stir(pouring.plunge(@depth())) }
   }
 
   @stream = stream.fallen(@depth(), pouring.lacking(@mix.amounts, wanted, stream.ingredient))

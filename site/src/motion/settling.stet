@@ -15,11 +15,11 @@ const shunning = 2
 const gain_per_row = 0.45
 const jostling = 45.0
 
-const longest_line = 30
+const longest_line = 50
 
-// A droplet of this many cells is a pool. It spreads along the glass, and vinegar has to sink
+// A droplet of this many cells is a layer. It spreads along the glass, and vinegar has to sink
 // through it a little at a time.
-const pool_size = 700
+const layer_size = 1600
 const deepest_dive = 6
 
 // A cell would go to `to`, and the oil that moves would be better off by `gain`.
@@ -70,7 +70,7 @@ fn pass_through_oil(mix: Dressing, census: Census, from: Place, step: Step) -> M
     across = run_length(mix, to + step, step)
     length += across
     if length > longest_line { return none }
-    if across > deepest_dive and step.abs() > 1 and is_pool(census, droplet) { return none }
+    if across > deepest_dive and step.abs() > 1 and is_layer(census, droplet) { return none }
 
     far_side: Place = to + step * across
     gain += gain_of_moving(mix, census, far_side, to)
@@ -81,14 +81,14 @@ fn pass_through_oil(mix: Dressing, census: Census, from: Place, step: Step) -> M
 }
 
 // Oil swaps with a single cell of something else. It only goes farther to cross a gap in its own
-// droplet, or between a pool and the surface, since it would otherwise leak from one droplet to the
-// next.
+// droplet, or between a layer and the surface, since it would otherwise leak from one droplet to
+// the next.
 fn pass_out_of_droplet(mix: Dressing, census: Census, from: Place, step: Step) -> Move? {
   across = run_length(mix, from + step, step)
   to: Place = from + step * across
   (droplet, beyond) = (mix.contents[from], mix.contents[to + step])
   is_own_gap =
-    beyond == droplet or (beyond == nothing and step == grid.up and is_pool(census, droplet))
+    beyond == droplet or (beyond == nothing and step == grid.up and is_layer(census, droplet))
   if across > 1 and (across > longest_line or not is_own_gap) { return none }
 
   others_gain = if is_oil(mix.contents[to]) { gain_of_moving(mix, census, to, from) } else { 0.0 }
@@ -108,7 +108,7 @@ fn run_length(mix: Dressing, first: Place, step: Step) -> u16 {
 // How much better off the oil at `from` would be at `to`.
 fn gain_of_moving(mix: Dressing, census: Census, from: Place, to: Place) -> F64 {
   droplet = mix.contents[from]
-  likes_glass = is_pool(census, droplet)
+  likes_glass = is_layer(census, droplet)
   (dx, dy) = (grid.column_of(to) - grid.column_of(from), grid.row_of(to) - grid.row_of(from))
 
   // The cell is still at `from`, and mustn't count as its own company.
@@ -116,8 +116,8 @@ fn gain_of_moving(mix: Dressing, census: Census, from: Place, to: Place) -> F64 
   F64(there - company(mix, from, droplet, likes_glass)) + gain_per_row * F64(dy)
 }
 
-fn is_pool(census: Census, droplet: Content) -> Bool {
-  census.size_of(droplet) is some(size) and size >= pool_size
+fn is_layer(census: Census, droplet: Content) -> Bool {
+  census.size_of(droplet) is some(size) and size >= layer_size
 }
 
 // A cell feels a whole disc around it. If it felt only its neighbors, droplets would be square.

@@ -14,10 +14,10 @@ h2, .measures {
   white-space: nowrap;
 }
 
-h2 { font-size: 1.05rem; font-weight: 400; color: var(--oil); }
+h2 { height: 2rem; align-items: center; font-size: 1.05rem; font-weight: 400; color: var(--oil); }
 .separated h2 { color: var(--vinegar); }
 .clock { font: 300 1.75rem/1.1 var(--font-sans); font-variant-numeric: tabular-nums; }
-.measures { font-size: 0.75rem; color: var(--muted-foreground); }
+.clock.unset, .measures { font-size: 0.75rem; color: var(--muted-foreground); }
 
 .sizes { position: relative; display: flex; height: 0.7rem; border-radius: 1rem; background: #4d1020; }
 .droplet { flex: none; border-radius: 1rem; background: var(--oil); box-shadow: inset -1px 0 #4d1020; }

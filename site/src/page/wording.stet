@@ -23,7 +23,7 @@ pub fn verdict(reading: Reading) -> Text {
 
 pub fn clock(reading: Reading) -> Text {
   match reading.stopwatch {
-    :unset => "–:––"
+    :unset => "not timed"
     :running(steps) | :stopped(steps) => minutes_and_seconds(steps)
   }
 }
