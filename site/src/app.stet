@@ -26,9 +26,23 @@ view TopBar() {
   <header>
     <hgroup>
       <h1>"Oil, Vinegar and Mustard"</h1>
-      <p>"Drag in a jar to whisk it. Which recipe stays blended longest?"</p>
+      if session.is_magnifying {
+        <p>"Each cell on a droplet's edge has room for four grains of mustard."</p>
+      } else {
+        <p>"Drag in a jar to whisk it. Which recipe stays blended longest?"</p>
+      }
     </hgroup>
     <div class="row">
+      <button
+        class="ghost"
+        aria-pressed={session.is_magnifying}
+        on.click={session.toggle_magnifier()}
+      >
+        <Icon name={icons.search}/><span>"Magnify"</span>
+      </button>
+      <button class="ghost" aria-pressed={session.is_paused} on.click={session.toggle_pause()}>
+        <Icon name={icons.pause}/><span>"Pause"</span>
+      </button>
       <button
         class="primary"
         data-tip="Every jar gets the same strokes."

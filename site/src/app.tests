@@ -198,3 +198,37 @@ test "mustard falls in as a paste" {
     [color_in(tab, 0, 45, 60), color_in(tab, 0, 44, 1)].map(c => c.g > 120 and c.r > c.b + 60)
   expect is_paste == [true, true]
 }
+
+test "the magnifier shows the cells, and the room that a border has for mustard" {
+  set_time_limit(8m)
+  tab = open_kitchen()
+  tab.click("Pause")
+  tab.click("Magnify")
+  point_in(tab, 0, 44, 48)
+  look(tab)
+
+  // The lens makes each cell five times as wide. The plain jar's sockets are all empty.
+  sockets = colors_up(tab, 0, 45.5, 33, 63)
+  expect sockets.any(c => 120 < c.r < 160 and 90 < c.g < 125) and not sockets.any(is_mustard)
+  expect is_vinegar(color_in(tab, 0, 46.5, 25.5)) and is_oil(color_in(tab, 0, 46.5, 70.5))
+  expect color_in(tab, 0, 49, 73).r < color_in(tab, 0, 46.5, 70.5).r - 30
+
+  // The last jar's mustard needs a moment to reach its border.
+  tab.click("Pause")
+  wait(200ms)
+  tab.click("Pause")
+  point_in(tab, 3, 44, 48)
+  look(tab)
+  expect [35.5, 40.5, 45.5].any(x => colors_up(tab, 3, x, 43, 58).count(is_mustard) >= 3)
+}
+
+test "nothing happens during a pause" {
+  set_time_limit(8m)
+  tab = open_kitchen()
+  tab.click("Pause")
+  wait(2s)
+  expect tab.texts(css(".droplets")) == List.filled(4, "1 droplet")
+  tab.click("Pause")
+  wait(2s)
+  expect not tab.texts(css(".droplets")).has("1 droplet")
+}

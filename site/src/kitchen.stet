@@ -11,7 +11,7 @@ pub const jar_count = 4
 
 pub type JarIndex = Int where 0 <= it < jar_count
 
-// Where the cook is holding a jar's whisk, in that jar's cells.
+// Where the cook's hand is, in the cells of the nearest jar.
 pub data Hand { jar: JarIndex, at: Vec2 }
 
 // What the cook can ask for with the page's buttons.

@@ -14,6 +14,8 @@ const steps_per_reading = 10
 
 pub var has_gpu: Bool? = none
 pub var readings: List<Reading> = []
+pub var is_paused = false
+pub var is_magnifying = false
 
 var screen: HTMLCanvasElement? = none
 var orders: List<Order> = [:whisk_all]
@@ -24,7 +26,18 @@ var is_pressed = false
 
 pub fn draw_on(canvas: HTMLCanvasElement) { @screen = canvas }
 
-pub fn give(order: Order) { @orders.push(order) }
+// Giving an order ends a pause, and so does taking up a whisk.
+pub fn give(order: Order) {
+  @orders.push(order)
+  @is_paused = false
+}
+
+pub fn toggle_pause() { @is_paused = not @is_paused }
+
+// The magnifier starts over the second jar's dressing.
+pub fn toggle_magnifier() {
+  (@is_magnifying, @pointer) = (not @is_magnifying, vec2(0.375, 0.68))
+}
 
 pub fn follow(event: PointerEvent) {
   @pointer = vec2(F32(event.x / max(event.width, 1)), F32(event.y / max(event.height, 1)))
@@ -32,7 +45,8 @@ pub fn follow(event: PointerEvent) {
 
 pub fn press(event: PointerEvent) {
   follow(event)
-  @is_pressed = event.button == 0
+  @is_pressed = event.button == 0 and not @is_magnifying
+  if @is_pressed { @is_paused = false }
 }
 
 pub fn release() { @is_pressed = false }
@@ -68,11 +82,11 @@ task play {
     graphics.resize_to_display(canvas)
     stage = Stage(F32(max(canvas.width, 1)) / F32(max(canvas.height, 1)))
     while steps_due >= 1 {
-      advance(edit kitchen, stage)
+      if not @is_paused { advance(edit kitchen, stage) }
       steps_due -= 1
     }
 
-    scene.draw(kitchen, canvas, stage)
+    scene.draw(kitchen, canvas, stage, if @is_magnifying { stage.hand_at(@pointer) } else { none })
   }
 }
 

@@ -7,8 +7,8 @@ import ../rules/grid
 pub const oil_color = srgb(0xdda514)
 pub const vinegar_color = srgb(0x80122b)
 pub const paste_color = srgb(0xf5d868)
+pub const coat_color = srgb(0xfff0a0)
 
-const coat_color = srgb(0xfff0a0)
 const deep_oil = srgb(0x8f5406)
 const sunlit_oil = srgb(0xffd83a)
 const deep_vinegar = srgb(0x35061a)

@@ -4,6 +4,7 @@ import gpu
 import graphics { Fragment, Frame, RenderPass }
 import shading { Vec2, black }
 import ./glass
+import ./lens { Lens }
 import ./liquid { Vessel }
 import ./room
 import ./shapes { Shapes }
@@ -12,14 +13,16 @@ import ./stage { Stage }
 import ./trickle { Trickle }
 import ./wires { Pose }
 import ../jar { steps_per_second }
-import ../kitchen { Kitchen, jar_count }
+import ../kitchen { Hand, Kitchen, jar_count }
 import ../snapshot { Snapshot }
 
-pub fn draw(kitchen: Kitchen, canvas: HTMLCanvasElement, stage: Stage) {
+// `magnifier` is where the cook is holding the magnifying glass, if they are.
+pub fn draw(kitchen: Kitchen, canvas: HTMLCanvasElement, stage: Stage, magnifier: Hand?) {
   var frame = Frame.new(canvas)
   blur = stage.size.y / F32(frame.height)
   (jars, time) = (kitchen.snapshots(), F32(kitchen.steps_taken()) / steps_per_second)
-  shapes = Shapes.of(edit frame, Sheet.of(kitchen.cells()), haste(jars))
+  sheet = Sheet.of(kitchen.cells())
+  shapes = Shapes.of(edit frame, sheet, haste(jars))
   vessels =
     gpu.Buffer.of(List.filled_by(jar_count, index => vessel(jars[index], index, stage, time)))
 
@@ -35,6 +38,17 @@ pub fn draw(kitchen: Kitchen, canvas: HTMLCanvasElement, stage: Stage) {
       glass.quad,
       (pixel, jar) => glass.gleam_at(within(jar, pixel), blur),
     )
+
+    if magnifier is some(hand) {
+      origin = stage.origin(hand.jar)
+      draw_lens(
+        edit pass,
+        Lens { center: origin + hand.at, jar: u8(hand.jar), origin },
+        sheet,
+        time,
+        blur,
+      )
+    }
   })
 }
 
@@ -80,6 +94,15 @@ fn draw_whisks(edit pass: RenderPass, jars: [Snapshot], stage: Stage, blur: F32)
     :alpha,
     pose => pose.quad(),
     (pixel, pose) => pose.color_at(pixel.position_2d(), blur),
+  )
+}
+
+fn draw_lens(edit pass: RenderPass, lens: Lens, sheet: Sheet, time: F32, blur: F32) {
+  pass.draw_quads(
+    gpu.Buffer.of([lens]),
+    :alpha,
+    one => one.quad(),
+    (pixel, one) => one.color_at(sheet, pixel.position_2d(), time, blur),
   )
 }
 

@@ -21,3 +21,10 @@ inline fn index_of(x: i32, y: i32) -> i32 {
 pub inline fn Sheet.at(self, x: i32, y: i32) -> Cell {
   Cell { bits: @words.items()[index_of(x, y)] }
 }
+
+// Whether the cell is oil that lies against vinegar or against another droplet.
+pub inline fn Sheet.is_border(self, x: i32, y: i32) -> Bool {
+  cell = @at(x, y)
+  beside = [@at(x - 1, y), @at(x + 1, y), @at(x, y - 1), @at(x, y + 1)]
+  cell.is_oil() and beside.any(other => other.has_liquid() and other.content() != cell.content())
+}
