@@ -47,3 +47,5 @@ canvas { grid-column: 1 / -1; width: 100%; max-width: none; height: 100%; cursor
 canvas:active { cursor: grabbing; }
 
 .no-gpu { position: absolute; top: 40%; left: 50%; translate: -50%; }
+
+.notebook { width: 40rem; }

@@ -4,9 +4,12 @@ import icons { Icon }
 import site
 import widgets/tooltips
 import ./page/card { Card }
+import ./page/results { Results }
 import ./page/session
 
 const config = site.Config { wasm: ["site/src/kitchen"] }
+
+var is_notebook_open = false
 
 view Page() {
   <main class="dark">
@@ -18,6 +21,9 @@ view Page() {
       }
     </div>
     if session.has_gpu == false { <p class="alert no-gpu">"This page needs WebGPU."</p> }
+    if @is_notebook_open {
+      <Results entries={session.results} on.close={@is_notebook_open = false}/>
+    }
     <tooltips.Tooltips/>
   </main>
 }
@@ -33,6 +39,9 @@ view TopBar() {
       }
     </hgroup>
     <div class="row">
+      <button class="ghost" on.click={@is_notebook_open = true}>
+        <Icon name={icons.notebook_pen}/><span>"Notebook"</span>
+      </button>
       <button
         class="ghost"
         aria-pressed={session.is_magnifying}

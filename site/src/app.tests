@@ -141,6 +141,10 @@ test "the cards time each recipe, and the plain one separates first" {
   })
 
   expect has_passed == [true, false, false, false]
+  tab.click("Notebook")
+  expect tab.texts(css("tbody td, tbody th")) == ["4", "4", "0", "1", clocks[0], clocks[0]]
+  tab.click("Close")
+
   tab.click("Whisk jar 2")
   wait(1s)
   expect tab.texts(css(".clock")) == [clocks[0], "0:00", "0:19", "0:19"]

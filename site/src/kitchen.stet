@@ -2,6 +2,7 @@
 // faster here than JavaScript.
 import shading { Vec2 }
 import ./jar { Jar }
+import ./notebook { Entry, Notebook }
 import ./reading { Reading }
 import ./recipe { Ingredient, Recipe }
 import ./rules/grid
@@ -17,7 +18,7 @@ pub data Hand { jar: JarIndex, at: Vec2 }
 // What the cook can ask for with the page's buttons.
 pub type Order = whisk_all | whisk(JarIndex) | add(JarIndex, Ingredient) | empty(JarIndex)
 
-pub unique type Kitchen { jars: List<Jar>, age: Int = 0 }
+pub unique type Kitchen { jars: List<Jar>, notebook: Notebook = Notebook(), age: Int = 0 }
 
 // At first the recipes differ only in their mustard.
 export fn Kitchen.new() -> Kitchen {
@@ -52,13 +53,17 @@ export fn Kitchen.step(edit self, hand: Hand?) {
   @age += 1
   for index, edit jar in @jars {
     jar.pour()
+    was_running = jar.stopwatch is :running(_)
     jar.step(if hand is some(held) and held.jar == index { held.at } else { none })
+    if was_running and jar.stopwatch is :stopped(time) { @notebook.record(jar.recipe, time) }
   }
 }
 
 export fn Kitchen.steps_taken(self) -> Int { @age }
 
 export fn Kitchen.readings(self) -> List<Reading> { @jars.map(Reading.of) }
+
+export fn Kitchen.results(self) -> List<Entry> { @notebook.entries() }
 
 export fn Kitchen.snapshots(self) -> List<Snapshot> { @jars.map(Snapshot.of) }
 

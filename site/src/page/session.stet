@@ -5,6 +5,7 @@ import graphics
 import shading { Vec2, vec2 }
 import ../jar { steps_per_second }
 import ../kitchen { Kitchen, Order }
+import ../notebook { Entry }
 import ../picture/scene
 import ../picture/stage { Stage }
 import ../reading { Reading }
@@ -14,6 +15,7 @@ const steps_per_reading = 10
 
 pub var has_gpu: Bool? = none
 pub var readings: List<Reading> = []
+pub var results: List<Entry> = []
 pub var is_paused = false
 pub var is_magnifying = false
 
@@ -93,5 +95,7 @@ task play {
 fn advance(edit kitchen: Kitchen, stage: Stage) {
   while not @orders.is_empty() { kitchen.obey(@orders.remove(0)) }
   kitchen.step(if @is_pressed { stage.hand_at(@pointer) } else { none })
-  if kitchen.steps_taken() % steps_per_reading == 0 { @readings = kitchen.readings() }
+  if kitchen.steps_taken() % steps_per_reading == 0 {
+    (@readings, @results) = (kitchen.readings(), kitchen.results())
+  }
 }

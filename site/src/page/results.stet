@@ -1,0 +1,53 @@
+// The notebook, as a table in a dialog.
+import fields
+import extra/data_table { column }
+import widgets/dialog
+import ./wording { minutes_and_seconds }
+import ../notebook { Entry }
+
+data Row { oil: Int, vinegar: Int, mustard: Int, tries: Int, latest: Int, longest: Int }
+
+Row is fields.Fields
+
+fn Row.of(entry: Entry) -> Row {
+  Entry { recipe, tries, latest, longest } = entry
+  Row { oil: recipe.oil, vinegar: recipe.vinegar, mustard: recipe.mustard, tries, latest, longest }
+}
+
+pub view Results(entries: [Entry], on.close) {
+  live columns = [
+    column("oil", "Oil", numeric: true),
+    column("vinegar", "Vinegar", numeric: true),
+    column("mustard", "Mustard", numeric: true),
+    column("tries", "Tries", numeric: true),
+    column("latest", "Latest", numeric: true),
+    column("longest", "Longest", numeric: true),
+  ]
+  live times = data_table.table(
+    entries.map(Row.of),
+    row => "{row.oil} {row.vinegar} {row.mustard}",
+    @columns,
+    default_sort: "-longest",
+    is_paged: false,
+  )
+
+  <dialog.Dialog class="notebook" aria-label="Notebook" on.close={on.close()}>
+    <h2>"How long each recipe stayed blended"</h2>
+    <data_table.Table
+      table={@times}
+      label="Recipes"
+      cards={false}
+      style.max-height="55vh"
+      empty="A recipe is written down here when it separates."
+    >
+      view cell(row, field) {
+        match field {
+          "latest" => "{minutes_and_seconds(row.latest)}"
+          "longest" => <b>{minutes_and_seconds(row.longest)}</b>
+          else => "{@times.cell_text(row, field)}"
+        }
+      }
+    </data_table.Table>
+    <footer><button on.click={on.close()}>"Close"</button></footer>
+  </dialog.Dialog>
+}
