@@ -112,7 +112,9 @@ pub fn Jar.step(edit self, hand: Vec2?) {
     joining.burst_films(edit @mix, @census, F64(1 - @agitation), edit @dice)
   }
 
-  @stopwatch = @stopwatch.after_step(is_whisked, @census.is_separated())
+  if @recipe.oil > 0 and @recipe.vinegar > 0 {
+    @stopwatch = @stopwatch.after_step(is_whisked, @census.is_separated())
+  }
 }
 
 // Returns whether the whisk is moving through the dressing.

@@ -33,3 +33,8 @@ test "a plain dressing soon separates, and one with mustard doesn't" {
   expect seconds_to_separate(edit plain, 25) is some(4..=24)
   expect seconds_to_separate(edit sharp, 40) is none
 }
+
+test "a jar that has nothing to blend isn't timed" {
+  (oil, vinegar_spoons) = each((0, 0), (0, 2), (2, 0))
+  expect whisked(Recipe { oil, vinegar: vinegar_spoons, mustard: 0 }).stopwatch == :unset
+}
