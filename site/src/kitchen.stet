@@ -1,7 +1,7 @@
 // The jars that stand side by side. The page runs this module as Wasm, which is several times
 // faster here than JavaScript.
 import shading { Vec2 }
-import ./jar { Jar }
+import ./jar { Jar, steps_per_second }
 import ./notebook { Entry, Notebook }
 import ./reading { Reading }
 import ./recipe { Ingredient, Recipe }
@@ -9,6 +9,9 @@ import ./rules/grid
 import ./snapshot { Cell, Snapshot }
 
 pub const jar_count = 4
+
+// If nothing has happened for this many steps, the whisks come back for another round.
+const patience = 25 * steps_per_second
 
 pub type JarIndex = Int where 0 <= it < jar_count
 
@@ -18,7 +21,12 @@ pub data Hand { jar: JarIndex, at: Vec2 }
 // What the cook can ask for with the page's buttons.
 pub type Order = whisk_all | whisk(JarIndex) | add(JarIndex, Ingredient) | empty(JarIndex)
 
-pub unique type Kitchen { jars: List<Jar>, notebook: Notebook = Notebook(), age: Int = 0 }
+pub unique type Kitchen {
+  jars: List<Jar>,
+  notebook: Notebook = Notebook(),
+  age: Int = 0,
+  idle_steps: Int = 0,
+}
 
 // At first the recipes differ only in their mustard.
 export fn Kitchen.new() -> Kitchen {
@@ -31,6 +39,7 @@ export fn Kitchen.new() -> Kitchen {
 }
 
 export fn Kitchen.obey(edit self, order: Order) {
+  @idle_steps = 0
   match order {
     :whisk_all => for edit jar in @jars { jar.start_whisking() }
     :whisk(index) => @jars[index].start_whisking()
@@ -57,6 +66,11 @@ export fn Kitchen.step(edit self, hand: Hand?) {
     jar.step(if hand is some(held) and held.jar == index { held.at } else { none })
     if was_running and jar.stopwatch is :stopped(time) { @notebook.record(jar.recipe, time) }
   }
+
+  is_busy =
+    hand is not none or @jars.any(jar => jar.stopwatch is :running(_) or jar.stream is not none)
+  @idle_steps = if is_busy { 0 } else { @idle_steps + 1 }
+  if @idle_steps >= patience { @obey(:whisk_all) }
 }
 
 export fn Kitchen.steps_taken(self) -> Int { @age }

@@ -45,3 +45,18 @@ test "wild whisking spills nothing from a jar that's filled to the brim" {
   amounts = counted(kitchen.jars[0].mix)
   expect (amounts.oil, amounts.vinegar, amounts.mustard) == (5280, 5280, 9600)
 }
+
+test "the whisks come back to an idle kitchen, but not while a jar is being timed" {
+  set_time_limit(120s)
+  var kitchen = bare_kitchen()
+  kitchen.jars[0] = Jar(Recipe { oil: 3, vinegar: 4, mustard: 3 }, 1)
+  kitchen.idle_steps = patience - 60
+  run(edit kitchen, 59)
+  expect kitchen.jars[0].agitation == 0
+  run(edit kitchen, 450)
+  :running(time) = kitchen.jars[0].stopwatch else panic("the jar wasn't whisked")
+
+  kitchen.idle_steps = patience - 1
+  run(edit kitchen, 60)
+  expect kitchen.jars[0].stopwatch == :running(time + 60)
+}
