@@ -100,6 +100,14 @@ test "the whisk goes where it's held, and leaves when it's let go" {
   // The wires meet at their tip, and again at the handle.
   expect colors_up(tab, 2, 44, 94, 98).any(is_steel)
   expect is_steel(color_in(tab, 2, 43, 170)) and not is_steel(color_in(tab, 1, 43, 170))
+
+  // A stroke that strays over the next jar leaves that one's whisk alone.
+  point_in(tab, 1, 44, 112)
+  wait(1s)
+  look(tab)
+  expect not is_steel(color_in(tab, 1, 43, 170)) and not is_steel(color_in(tab, 2, 43, 170))
+
+  point_in(tab, 2, 44, 112)
   tab.pointer_up()
   wait(1s)
   look(tab)

@@ -15,7 +15,7 @@ const patience = 25 * steps_per_second
 
 pub type JarIndex = Int where 0 <= it < jar_count
 
-// Where the cook's hand is, in the cells of the nearest jar.
+// Where the cook's hand is, in the cells of one jar.
 pub data Hand { jar: JarIndex, at: Vec2 }
 
 // What the cook can ask for with the page's buttons.

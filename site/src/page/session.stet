@@ -4,10 +4,10 @@ import gpu
 import graphics
 import shading { Vec2, vec2 }
 import ../jar { steps_per_second }
-import ../kitchen { Kitchen, Order }
+import ../kitchen { JarIndex, Kitchen, Order }
 import ../notebook { Entry }
 import ../picture/scene
-import ../picture/stage { Stage }
+import ../picture/stage { Stage, nearest_jar }
 import ../reading { Reading }
 
 // Figures that changed on every frame would be hard to read.
@@ -24,7 +24,9 @@ var orders: List<Order> = [:whisk_all]
 
 // `pointer` runs from (0, 0) to (1, 1) across the canvas.
 var pointer = Vec2.zero()
-var is_pressed = false
+
+// A drag keeps to the jar where it began, so a wide stroke doesn't spoil a neighbor's time.
+var held_jar: JarIndex? = none
 
 pub fn draw_on(canvas: HTMLCanvasElement) { @screen = canvas }
 
@@ -47,11 +49,11 @@ pub fn follow(event: PointerEvent) {
 
 pub fn press(event: PointerEvent) {
   follow(event)
-  @is_pressed = event.button == 0 and not @is_magnifying
-  if @is_pressed { @is_paused = false }
+  if event.button != 0 or @is_magnifying { return }
+  (@held_jar, @is_paused) = (nearest_jar(@pointer), false)
 }
 
-pub fn release() { @is_pressed = false }
+pub fn release() { @held_jar = none }
 
 // A browser may take its GPU away, as after a long sleep, and then have none for a while.
 task find_gpu {
@@ -88,13 +90,14 @@ task play {
       steps_due -= 1
     }
 
-    scene.draw(kitchen, canvas, stage, if @is_magnifying { stage.hand_at(@pointer) } else { none })
+    magnifier = if @is_magnifying { stage.hand_at(@pointer, nearest_jar(@pointer)) } else { none }
+    scene.draw(kitchen, canvas, stage, magnifier)
   }
 }
 
 fn advance(edit kitchen: Kitchen, stage: Stage) {
   while not @orders.is_empty() { kitchen.obey(@orders.remove(0)) }
-  kitchen.step(if @is_pressed { stage.hand_at(@pointer) } else { none })
+  kitchen.step(if @held_jar is some(held) { stage.hand_at(@pointer, held) } else { none })
   if kitchen.steps_taken() % steps_per_reading == 0 {
     (@readings, @results) = (kitchen.readings(), kitchen.results())
   }

@@ -31,7 +31,8 @@ pub fn Stage.origin(self, jar: JarIndex) -> Vec2 {
 // `uv` runs from (0, 0) at the picture's top left to (1, 1).
 fn Stage.point_at(self, uv: Vec2) -> Vec2 { @camera().top_left + uv * @camera().size }
 
-pub fn Stage.hand_at(self, uv: Vec2) -> Hand {
-  jar = (uv.x * jar_count).to_int_clamped(0, jar_count - 1)
+pub fn nearest_jar(uv: Vec2) -> JarIndex { (uv.x * jar_count).to_int_clamped(0, jar_count - 1) }
+
+pub fn Stage.hand_at(self, uv: Vec2, jar: JarIndex) -> Hand {
   Hand { jar, at: @point_at(uv) - @origin(jar) }
 }
