@@ -7,6 +7,7 @@
   --oil: #eab626;
   --vinegar: #f08a9b;
   --mustard: #fff0a0;
+  --pooled: #ff7d4d;
   color-scheme: dark;
   background: #1f130d;
 }
@@ -48,4 +49,10 @@ canvas:active { cursor: grabbing; }
 
 .no-gpu { position: absolute; top: 40%; left: 50%; translate: -50%; }
 
-.notebook { width: 40rem; }
+.notebook { width: 34rem; }
+
+@media (max-width: 30rem) {
+  main > header { padding-inline: 0.75rem; }
+  main > header .row { gap: 0.125rem; }
+  main > header button { padding-inline: 0.4rem; gap: 0.25rem; font-size: 0.8rem; }
+}

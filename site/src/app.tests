@@ -150,7 +150,7 @@ test "the cards time each recipe, and the plain one separates first" {
 
   expect has_passed == [true, false, false, false]
   tab.click("Notebook")
-  expect tab.texts(css("tbody td, tbody th")) == ["4", "4", "0", "1", clocks[0], clocks[0]]
+  expect tab.texts(css("tbody td, tbody th")) == ["4", "4", "0", clocks[0], clocks[0], "1"]
   tab.click("Close")
 
   tab.click("Whisk jar 2")
@@ -243,4 +243,11 @@ test "nothing happens during a pause" {
   tab.click("Pause")
   wait(2s)
   expect not tab.texts(css(".droplets")).has("1 droplet")
+}
+
+test "on a phone, the counter scrolls sideways and the page doesn't" {
+  set_time_limit(8m)
+  tab = open_kitchen()
+  tab.resize(390, 760)
+  expect tab.overflows_horizontally(css(".counter")) and not tab.overflows_horizontally(css("html"))
 }

@@ -15,13 +15,13 @@ h2, .measures {
 }
 
 h2 { height: 2rem; align-items: center; font-size: 1.05rem; font-weight: 400; color: var(--oil); }
-.separated h2 { color: var(--vinegar); }
+.separated h2 { color: var(--pooled); }
 .clock { font: 300 1.75rem/1.1 var(--font-sans); font-variant-numeric: tabular-nums; }
 .clock.unset, .measures { font-size: 0.75rem; color: var(--muted-foreground); }
 
 .sizes { position: relative; display: flex; height: 0.7rem; border-radius: 1rem; background: #4d1020; }
 .droplet { flex: none; border-radius: 1rem; background: var(--oil); box-shadow: inset -1px 0 #4d1020; }
-.pool { background: var(--vinegar); }
+.pool { background: var(--pooled); }
 .rest { flex: 1; border-radius: 0 1rem 1rem 0; background: radial-gradient(var(--oil) 45%, #0000 60%) 0 0 / 3.7px 3.7px; }
 .rest:first-child { background: none; }
 .mark { position: absolute; inset-block: -3px; width: 2px; background: var(--foreground); }

@@ -51,7 +51,7 @@ view SizeBar(sizes: [u16]) {
 
   <div
     class="sizes"
-    data-tip="The oil, droplet by droplet. It has separated when its pools, in pink, reach the mark."
+    data-tip="The oil, droplet by droplet. It has separated when its pools, in orange, reach the mark."
   >
     for k, size in drawn key k {
       <span

@@ -16,12 +16,12 @@ fn Row.of(entry: Entry) -> Row {
 
 pub view Results(entries: [Entry], on.close) {
   live columns = [
-    column("oil", "Oil", numeric: true),
-    column("vinegar", "Vinegar", numeric: true),
-    column("mustard", "Mustard", numeric: true),
-    column("tries", "Tries", numeric: true),
-    column("latest", "Latest", numeric: true),
-    column("longest", "Longest", numeric: true),
+    column("oil", "Oil", width: 56, numeric: true),
+    column("vinegar", "Vinegar", width: 88, numeric: true),
+    column("mustard", "Mustard", width: 88, numeric: true),
+    column("longest", "Longest", width: 96, numeric: true),
+    column("latest", "Latest", width: 80, numeric: true),
+    column("tries", "Tries", width: 72, numeric: true),
   ]
   live times = data_table.table(
     entries.map(Row.of),

@@ -47,7 +47,8 @@ pub inline fn contents_at(jar: Vessel, shapes: Shapes, at: Vec2, blur: F32) -> R
   dressing = liquid.color_at(jar.shape_at(shapes, vec2(at.x, at.y.abs())), at, blur)
   in_glass = empty * 0.25 + dressing * 0.5
   below_surface = jar.surface(at.x) - at.y.abs()
-  lit = dressing.mix(dressing * 1.3 + 0.22, smoothstep(1.1, 0.3, below_surface))
+  translucent = dressing * (0.86 + 2 * empty.g)
+  lit = translucent.mix(dressing * 1.3 + 0.22, smoothstep(1.1, 0.3, below_surface))
   full = in_glass.mix(lit, covered(to_inside(at), blur))
   empty.mix(full, covered(blur - below_surface, blur)).with_alpha(covered(to_outside(at), blur))
 }

@@ -57,7 +57,7 @@ fn specks(haze: F32, at: Vec2, blur: F32) -> F32 {
   center = square + 0.22 + vec2(noise(square), noise(square + 31)) * 0.56
   presence = saturate(haze * 0.7 - noise(square + 57))
   dot = covered((skewed - center).length() - 0.19 * presence, blur * 0.5) * saturate(presence * 4)
-  max(dot, smoothstep(1.8, 7, haze))
+  max(dot, smoothstep(3, 8, haze))
 }
 
 // A droplet is a lens, which is dark at its rim and bright on the side away from the light.

@@ -16,11 +16,15 @@ import ../jar { steps_per_second }
 import ../kitchen { Hand, Kitchen, jar_count }
 import ../snapshot { Snapshot }
 
+// The shaders' time starts again each hour, before it outgrows an F32's precision.
+const steps_per_hour = 3600 * steps_per_second
+
 // `magnifier` is where the cook is holding the magnifying glass, if they are.
 pub fn draw(kitchen: Kitchen, canvas: HTMLCanvasElement, stage: Stage, magnifier: Hand?) {
   var frame = Frame.new(canvas)
   blur = stage.size.y / F32(frame.height)
-  (jars, time) = (kitchen.snapshots(), F32(kitchen.steps_taken()) / steps_per_second)
+  (jars, time) =
+    (kitchen.snapshots(), F32(kitchen.steps_taken() % steps_per_hour) / steps_per_second)
   sheet = Sheet.of(kitchen.cells())
   shapes = Shapes.of(edit frame, sheet, haste(jars))
   vessels =
