@@ -106,7 +106,9 @@ pub fn Jar.step(edit self, hand: Vec2?) {
   streamlines.carry(edit @mix, @flow, F32((F64(@age) * golden_ratio).floor_mod(1)))
   tearing.tear(edit @mix, @census, @flow, edit @dice)
   settling.settle(edit @mix, @census, edit @dice)
-  if @age % 2 == 1 { mustard.spread(edit @mix, edit @dice) }
+
+  // Swaps disturb the coats, so the mustard mends them just before a census measures them.
+  if @age % 2 == 0 { mustard.spread(edit @mix, edit @dice) }
   if @age % steps_per_census == 0 {
     @census = Census.of(edit @mix)
     joining.burst_films(edit @mix, @census, F64(1 - @agitation), edit @dice)

@@ -9,7 +9,7 @@ const thickest_film = 3
 
 // The chance that one stretch of film bursts at one try, beside a droplet of the usual size.
 const bare_chance = 0.011
-const coated_chance = 0.00007
+const coated_chance = 0.00002
 const usual_size = 60.0
 
 // A droplet with fewer cells than this is a speck, which is too small for a coat to protect.
@@ -56,8 +56,12 @@ fn burst_chance(census: Census, droplet: Content, other: Content, calm: F64) -> 
 
   coverage = (census.coverage_of(droplet) + census.coverage_of(other)) / 2
 
+  // A patchy coat does little, and the last grains do the most.
+  protection = coverage.pow(1.5)
+
   // The film beside a small droplet has less far to drain.
-  calm * (usual_size / F64(size)).sqrt() * bare_chance * (coated_chance / bare_chance).pow(coverage)
+  calm * (usual_size / F64(size)).sqrt() * bare_chance
+    * (coated_chance / bare_chance).pow(protection)
 }
 
 // The droplet reaches through the film, and then becomes part of the one that it touches.
