@@ -67,6 +67,15 @@ test "each jar starts with its oil on top of its vinegar" {
   }
 }
 
+test "loose mustard shows as specks in the vinegar" {
+  set_time_limit(8m)
+  tab = open_kitchen()
+  tab.click("Pause")
+  look(tab, frames: 12)
+  expect not colors_up(tab, 3, 50, 5, 40).all(is_vinegar)
+  expect colors_up(tab, 0, 50, 5, 40).all(is_vinegar)
+}
+
 test "the jars are of glass, and stand on a wooden counter before a green wall" {
   set_time_limit(8m)
   tab = open_kitchen()

@@ -39,6 +39,12 @@ export fn Kitchen.new() -> Kitchen {
 }
 
 export fn Kitchen.obey(edit self, order: Order) {
+  claim if order is :whisk_all | :whisk(_) {
+    every index, before in old @jars {
+      @jars[index].mix.amounts == before.mix.amounts and @jars[index].recipe == before.recipe
+    }
+  }
+
   @idle_steps = 0
   match order {
     :whisk_all => for edit jar in @jars { jar.start_whisking() }
