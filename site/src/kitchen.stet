@@ -39,10 +39,10 @@ export fn Kitchen.new() -> Kitchen {
 }
 
 export fn Kitchen.obey(edit self, order: Order) {
-  claim if order is :whisk_all | :whisk(_) {
-    every index, before in old @jars {
-      @jars[index].mix.amounts == before.mix.amounts and @jars[index].recipe == before.recipe
-    }
+  // An order changes what a jar holds only if it's to add to that jar, or to empty it.
+  claim every index, before in old @jars {
+    (order is :add(chosen, _) | :empty(chosen) and chosen == index)
+      or (@jars[index].mix.amounts == before.mix.amounts and @jars[index].recipe == before.recipe)
   }
 
   @idle_steps = 0
