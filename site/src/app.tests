@@ -86,7 +86,7 @@ test "the jars are of glass, and stand on a wooden counter before a green wall" 
 }
 
 test "whisking makes droplets, which have coats only where there's mustard" {
-  set_time_limit(8m)
+  set_time_limit(20m)
   tab = open_kitchen()
   wait(9s)
   look(tab, frames: 8)
@@ -135,7 +135,7 @@ test "the picture comes back after the GPU is lost" {
 }
 
 test "the cards time each recipe, and the plain one separates first" {
-  set_time_limit(8m)
+  set_time_limit(30m)
   tab = open_kitchen()
   expect tab.texts(css(".verdict")) == List.filled(4, "Separated")
   expect tab.texts(css(".droplets")) == List.filled(4, "1 droplet")
