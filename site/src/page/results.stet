@@ -16,11 +16,11 @@ fn Row.of(entry: Entry) -> Row {
 
 pub view Results(entries: [Entry], on.close) {
   live columns = [
-    column("oil", "Oil", width: 56, numeric: true),
-    column("vinegar", "Vinegar", width: 88, numeric: true),
-    column("mustard", "Mustard", width: 88, numeric: true),
-    column("longest", "Longest", width: 96, numeric: true),
-    column("latest", "Latest", width: 80, numeric: true),
+    column("oil", "Oil", width: 64, numeric: true),
+    column("vinegar", "Vinegar", width: 100, numeric: true),
+    column("mustard", "Mustard", width: 100, numeric: true),
+    column("longest", "Longest", width: 100, numeric: true),
+    column("latest", "Latest", width: 88, numeric: true),
     column("tries", "Tries", width: 72, numeric: true),
   ]
   live times = data_table.table(
