@@ -81,7 +81,13 @@ export fn Kitchen.step(edit self, hand: Hand?) {
 
 export fn Kitchen.steps_taken(self) -> Int { @age }
 
-export fn Kitchen.readings(self) -> List<Reading> { @jars.map(Reading.of) }
+export fn Kitchen.readings(self) -> List<Reading> {
+  // Each card is about its own jar.
+  claim result.size == @jars.size
+  claim every index, jar in @jars { identical(result[index], Reading.of(jar)) }
+
+  @jars.map(Reading.of)
+}
 
 export fn Kitchen.results(self) -> List<Entry> { @notebook.entries() }
 

@@ -7,7 +7,7 @@ import ../recipe { Ingredient }
 import ../rules/separation { is_pool, pooled_percent }
 
 pub view Card(jar: JarIndex, reading: Reading, on.order: Order) {
-  <section class="jar" class.separated={reading.is_separated} aria-label="Jar {jar + 1}">
+  <section class="jar" class.separated={reading.is_separated()} aria-label="Jar {jar + 1}">
     <h2>
       <span class="verdict">{wording.verdict(reading)}</span>
       <span class="clock" class.unset={reading.stopwatch == :unset}>{wording.clock(reading)}</span>

@@ -70,7 +70,11 @@ pub fn gather(mix: Dressing, start: Place, edit seen: [Bool]) -> List<Place> {
 // A number for a droplet that's born at this place. No census ever gives out one so high.
 pub fn fresh_droplet(at: Place) -> Content { Content(first_droplet + cell_count + at) }
 
-pub fn Census.is_separated(self) -> Bool { separation.is_separated(@sizes) }
+pub fn Census.is_separated(self) -> Bool {
+  claim result == separation.is_separated(@sizes)
+
+  separation.is_separated(@sizes)
+}
 
 // This is none for a droplet that was born after the census.
 pub fn Census.size_of(self, droplet: Content) -> u16? { @sizes.get(droplet - first_droplet) }
