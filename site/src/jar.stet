@@ -40,6 +40,7 @@ pub type Jar {
 // Jars with different seeds take their censuses at different steps, which spreads the work out.
 pub fn Jar.new(recipe: Recipe, seed: u32) -> Jar {
   claim result.recipe == recipe and result.mix.amounts == recipe.amounts()
+  claim result.stopwatch == :unset and result.stream is none
 
   var mix = layered(recipe)
   census = Census.of(edit mix)
@@ -66,12 +67,29 @@ fn layered(recipe: Recipe) -> Dressing {
   mix
 }
 
+// Nothing is in the jar or on its way there, and it has no time.
+pub spec fn Jar.is_bare(self) -> Bool {
+  @recipe == Recipe { oil: 0, vinegar: 0, mustard: 0 }
+    and @mix.amounts == dressing.Amounts {}
+    and @stream is none
+    and @stopwatch == :unset
+}
+
 // How high the liquid stands, in cells.
 pub fn Jar.depth(self) -> F32 { F32(@mix.amounts.liquid()) / grid.columns }
 
 pub fn Jar.start_whisking(edit self) { @whisk.start_routine() }
 
+// A jar with room accepts exactly one spoonful, which is yet to be poured, and gives up its old
+// recipe's time. Any other jar is left just as it was.
+pub spec fn Jar.was_offered(self, ingredient: Ingredient, before: Jar) -> Bool {
+  if not before.recipe.has_room_for(ingredient) { return identical(self, before) }
+  @recipe.has_one_more(ingredient, before.recipe) and @mix == before.mix and @stopwatch == :unset
+}
+
 pub fn Jar.add_spoonful(edit self, ingredient: Ingredient) {
+  claim @was_offered(ingredient, old self)
+
   if @recipe.with_more(ingredient) is some(richer) { (@recipe, @stopwatch) = (richer, :unset) }
 }
 

@@ -38,3 +38,20 @@ test "a jar that has nothing to blend isn't timed" {
   (oil, vinegar_spoons) = each((0, 0), (0, 2), (2, 0))
   expect whisked(Recipe { oil, vinegar: vinegar_spoons, mustard: 0 }).stopwatch == :unset
 }
+
+test "one spoonful is all in the jar within two seconds, and the stream then ends" {
+  (ingredient, expected) = each(
+    (Ingredient.oil, dressing.Amounts { oil: 2112, vinegar: 1056 }),
+    (Ingredient.vinegar, dressing.Amounts { oil: 1056, vinegar: 2112 }),
+    (Ingredient.mustard, dressing.Amounts { oil: 1056, vinegar: 1056, mustard: 1600 }),
+  )
+
+  var jar = Jar(Recipe { oil: 1, vinegar: 1, mustard: 0 }, 1)
+  jar.add_spoonful(ingredient)
+  for _ in 0..2 * steps_per_second {
+    jar.pour()
+    jar.step(none)
+  }
+
+  expect counted(jar.mix) == expected and jar.stream is none
+}

@@ -27,6 +27,7 @@ pub unique type Kitchen {
   age: Int = 0,
   idle_steps: Int = 0,
 }
+  claim @jars.size == jar_count
 
 // At first the recipes differ only in their mustard.
 export fn Kitchen.new() -> Kitchen {
@@ -44,6 +45,17 @@ export fn Kitchen.obey(edit self, order: Order) {
     (order is :add(chosen, _) | :empty(chosen) and chosen == index)
       or (@jars[index].mix.amounts == before.mix.amounts and @jars[index].recipe == before.recipe)
   }
+
+  // An order for one jar doesn't touch the others.
+  claim if order is :whisk(chosen) | :add(chosen, _) | :empty(chosen) {
+    every index, before in old @jars { index == chosen or identical(@jars[index], before) }
+  }
+
+  claim if order is :add(chosen, ingredient) {
+    @jars[chosen].was_offered(ingredient, old @jars[chosen])
+  }
+
+  claim if order is :empty(chosen) { @jars[chosen].is_bare() }
 
   @idle_steps = 0
   match order {

@@ -18,6 +18,10 @@ pub data Recipe { oil: Spoons, vinegar: Spoons, mustard: Spoons }
     and (mustard == 0 or oil + vinegar > 0)
 
 pub fn Recipe.amounts(self) -> Amounts {
+  // Every spoonful of a liquid is the same size, and so is every spoonful of mustard.
+  claim result.oil == 1056 * @oil and result.vinegar == 1056 * @vinegar
+  claim result.mustard == 1600 * @mustard
+
   Amounts {
     oil: @oil * cells_per_spoon,
     vinegar: @vinegar * cells_per_spoon,
@@ -35,8 +39,21 @@ pub fn Recipe.spoons(self, ingredient: Ingredient) -> Spoons {
   }
 }
 
-// This is none if the jar has no room for another spoonful, or no liquid for mustard to go in.
+// Mustard needs some liquid to go in.
+pub spec fn Recipe.has_room_for(self, ingredient: Ingredient) -> Bool {
+  if ingredient == :mustard { @oil + @vinegar > 0 and @mustard < 6 } else { @oil + @vinegar < 10 }
+}
+
+pub spec fn Recipe.has_one_more(self, ingredient: Ingredient, before: Recipe) -> Bool {
+  @oil == before.oil + Int(ingredient == :oil)
+    and @vinegar == before.vinegar + Int(ingredient == :vinegar)
+    and @mustard == before.mustard + Int(ingredient == :mustard)
+}
+
 pub fn Recipe.with_more(self, ingredient: Ingredient) -> Recipe? {
+  claim (result is not none) == @has_room_for(ingredient)
+  claim if result is some(richer) { richer.has_one_more(ingredient, self) }
+
   liquid = @oil + @vinegar
   match ingredient {
     :oil if liquid < most_liquid => Recipe { ..self, oil: @oil + 1 }

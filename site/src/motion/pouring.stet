@@ -49,7 +49,20 @@ pub fn land(edit mix: Dressing, ingredient: Ingredient, wanted: Amounts, edit di
   claim if (old mix.amounts).fit_in(wanted) { mix.amounts.fit_in(wanted) }
   claim (old mix.amounts).fit_in(mix.amounts)
 
-  for _ in 0..rate {
+  // What lands is the ingredient that was poured, and nothing else.
+  claim every one: Ingredient {
+    owed = lacking(old mix.amounts, wanted, one)
+    lacking(mix.amounts, wanted, one)
+      == if one == ingredient and owed > 0 { max(owed - rate, 0) } else { owed }
+  }
+
+  for landed in 0..rate {
+    invariant every one: Ingredient {
+      lacking(old mix.amounts, mix.amounts, one) == if one == ingredient { landed } else { 0 }
+    }
+
+    invariant landed == 0 or lacking(mix.amounts, wanted, ingredient) >= 0
+
     if lacking(mix.amounts, wanted, ingredient) <= 0 { return }
     x = column - half_width + Int(dice.below(2 * half_width))
     y = max(mix.amounts.liquid() / grid.columns - 1 - Int(dice.below(deepest_plunge)), 0)
