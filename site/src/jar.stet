@@ -32,15 +32,27 @@ pub type Jar {
   pub readonly stream: Stream? = none,
   flow: Current = Current(),
   dice: Dice,
-  age: Int,
+  age: Size,
 }
   // It holds less than its recipe only until the rest has been poured in, and never holds more.
   claim @mix.amounts.fit_in(@recipe.amounts())
+  claim @unmeasured_oil() >= 0
+
+// The oil that has been poured in since the last census.
+pub spec fn Jar.unmeasured_oil(self) -> Int { @mix.amounts.oil - @census.oil() }
+
+// The census is no more than this many steps old.
+pub spec fn Jar.census_age(self) -> Int {
+  claim 0 <= result <= 5
+
+  @age % steps_per_census
+}
 
 // Jars with different seeds take their censuses at different steps, which spreads the work out.
 pub fn Jar.new(recipe: Recipe, seed: u32) -> Jar {
   claim result.recipe == recipe and result.mix.amounts == recipe.amounts()
   claim result.stopwatch == :unset and result.stream is none
+  claim result.census.describes(result.mix)
 
   var mix = layered(recipe)
   census = Census.of(edit mix)
@@ -96,6 +108,8 @@ pub fn Jar.add_spoonful(edit self, ingredient: Ingredient) {
 // Pours in a little more of whatever the recipe still calls for.
 pub fn Jar.pour(edit self) {
   claim @recipe == old @recipe and (old @mix.amounts).fit_in(@mix.amounts)
+  claim @census == old @census and @census_age() == old @census_age()
+  claim @mix.amounts.oil <= old @mix.amounts.oil + pouring.rate
 
   wanted = @recipe.amounts()
   if @stream is none { @stream = pouring.next_stream(@mix.amounts, wanted) }
@@ -117,6 +131,17 @@ pub fn Jar.pour(edit self) {
 pub fn Jar.step(edit self, hand: Vec2?) {
   // Neither whisking nor resting changes how much there is of anything.
   claim @mix.amounts == old @mix.amounts and @recipe == old @recipe
+
+  // A new census is of this jar's own cells, and only the bursting of films comes after it.
+  claim if @census_age() == 0 {
+    any joining.burst_films(cells, measured) returned _ { cells == @mix and measured == @census }
+  }
+
+  claim if @census_age() == 0 {
+    @unmeasured_oil() == 0
+  } else {
+    @census == old @census and @census_age() == old @census_age() + 1
+  }
 
   @age += 1
   is_whisked = @beat(hand)

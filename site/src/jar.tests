@@ -55,3 +55,15 @@ test "one spoonful is all in the jar within two seconds, and the stream then end
 
   expect counted(jar.mix) == expected and jar.stream is none
 }
+
+test "the sizes trail a spoonful of oil by up to 90 cells, and then catch up" {
+  var jar = Jar(Recipe { oil: 4, vinegar: 4, mustard: 0 }, 1), missed = List<Int>()
+  jar.add_spoonful(:oil)
+  for _ in 0..90 {
+    jar.pour()
+    jar.step(none)
+    missed.push(counted(jar.mix).oil - jar.census.sizes.sum(size => Int(size)))
+  }
+
+  expect missed.max() == 90 and missed.last() == 0
+}

@@ -28,6 +28,8 @@ pub unique type Kitchen {
   idle_steps: Int = 0,
 }
   claim @jars.size == jar_count
+  // A census misses only the oil that has landed since it was taken, which is at most 90 cells.
+  claim every jar in @jars { jar.unmeasured_oil() <= 18 * jar.census_age() }
 
 // At first the recipes differ only in their mustard.
 export fn Kitchen.new() -> Kitchen {

@@ -16,9 +16,10 @@ const usual_size = 60.0
 const smallest_droplet = 9
 const speck_chance = 0.2
 
-// Tries each stretch of film once. The census has to be fresh. A film needs time to drain, so few
-// burst while `calm` is near 0, as it is during whisking.
+// Tries each stretch of film once. A film needs time to drain, so few burst while `calm` is near 0,
+// as it is during whisking.
 pub fn burst_films(edit mix: Dressing, census: Census, calm: F64, edit dice: Dice) {
+  proved require census.describes(mix)
   claim mix.amounts == old mix.amounts
 
   for at in 0..grid.cell_count {

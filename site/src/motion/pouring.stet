@@ -14,7 +14,7 @@ const deepest_plunge = 14
 const fall_per_step = 12.0
 
 // The cells or grains that land in each step.
-const rate = 18
+pub const rate = 18
 
 // `head` and `tail` are the heights of its ends.
 pub data Stream { ingredient: Ingredient, head: F32 = 330, tail: F32 = 600 }

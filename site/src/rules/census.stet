@@ -9,18 +9,31 @@ pub type Census { pub readonly sizes: List<u16>, borders: List<u16>, coatings: L
 
 pub fn Census.new() -> Census { Census { sizes: [], borders: [], coatings: [] } }
 
+pub spec fn Census.oil(self) -> Int { @sizes.sum(size => Int(size)) }
+
+// The sizes cover all the oil, and each is the number of cells that carry that droplet's number.
+pub spec fn Census.describes(self, mix: Dressing) -> Bool {
+  @oil() == mix.amounts.oil and every k, size in @sizes { size == cells_of(k, mix.contents) }
+}
+
+spec fn cells_of(index: Int, contents: [Content]) -> Int {
+  contents.count(content => content == first_droplet + index)
+}
+
 // Numbers the droplets afresh, so that the pieces of one that has broken count separately.
 pub fn Census.of(edit mix: Dressing) -> Census {
   claim mix.amounts == old mix.amounts
 
   // Every cell of oil is counted once.
   claim result.sizes.sum(size => Int(size)) == mix.amounts.oil
+  claim result.describes(mix)
 
   count = renumber(edit mix)
   zeros = List.filled(count, u16(0))
   var sizes = zeros, borders = zeros, coatings = zeros
   for at, content in mix.contents {
     invariant sizes.sum(size => Int(size)) == mix.contents[..at].count(is_oil)
+    invariant every k, size in sizes { size == cells_of(k, mix.contents[..at]) }
 
     if not is_oil(content) { continue }
     index = content - first_droplet
