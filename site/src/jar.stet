@@ -12,6 +12,7 @@ import ./recipe { Ingredient, Recipe }
 import ./rules/census { Census }
 import ./rules/dressing { Dressing, first_droplet, vinegar }
 import ./rules/grid
+import ./rules/separation
 import ./rules/stopwatch { Stopwatch }
 import ./whisk { Whisk }
 
@@ -36,7 +37,13 @@ pub type Jar {
 }
   // It holds less than its recipe only until the rest has been poured in, and never holds more.
   claim @mix.amounts.fit_in(@recipe.amounts())
+  claim @stream is none or not @has_its_recipe()
   claim @unmeasured_oil() >= 0
+  // Only a jar with both liquids is timed, and its clock never runs while it's separated.
+  claim @stopwatch == :unset or (@recipe.oil > 0 and @recipe.vinegar > 0)
+  claim if @stopwatch is :running(_) { not separation.is_separated(@census.sizes) }
+
+pub spec fn Jar.has_its_recipe(self) -> Bool { @mix.amounts == @recipe.amounts() }
 
 // The oil that has been poured in since the last census.
 pub spec fn Jar.unmeasured_oil(self) -> Int { @mix.amounts.oil - @census.oil() }
@@ -88,7 +95,9 @@ pub spec fn Jar.is_bare(self) -> Bool {
 }
 
 // How high the liquid stands, in cells.
-pub fn Jar.depth(self) -> F32 { F32(@mix.amounts.liquid()) / grid.columns }
+pub fn Jar.depth(self) -> F32 { depth_of(@mix.amounts) }
+
+fn depth_of(amounts: dressing.Amounts) -> F32 { F32(amounts.liquid()) / grid.columns }
 
 pub fn Jar.start_whisking(edit self) { @whisk.start_routine() }
 
@@ -110,6 +119,7 @@ pub fn Jar.pour(edit self) {
   claim @recipe == old @recipe and (old @mix.amounts).fit_in(@mix.amounts)
   claim @census == old @census and @census_age() == old @census_age()
   claim @mix.amounts.oil <= old @mix.amounts.oil + pouring.rate
+  claim if old @has_its_recipe() { identical(self, old self) } else { @stopwatch == :unset }
 
   wanted = @recipe.amounts()
   if @stream is none { @stream = pouring.next_stream(@mix.amounts, wanted) }
@@ -118,13 +128,21 @@ pub fn Jar.pour(edit self) {
     pouring.land(edit @mix, stream.ingredient, wanted, edit @dice)
 
     // Mustard is too thick to splash, and sinks as a dollop.
-    if stream.ingredient != :mustard { @flow.stir(pouring.plunge(@depth())) }
+    if stream.ingredient != :mustard { @flow.stir(pouring.plunge(depth_of(@mix.amounts))) }
   }
 
-  @stream = stream.fallen(@depth(), pouring.lacking(@mix.amounts, wanted, stream.ingredient))
+  to_come = pouring.lacking(@mix.amounts, wanted, stream.ingredient)
+  @stream = stream.fallen(depth_of(@mix.amounts), to_come)
 
   // A recipe is only timed once all of it has been whisked.
   @stopwatch = :unset
+}
+
+// The stopwatch has taken one step from `before`, going by this jar's whisk and its droplets'
+// sizes.
+pub spec fn Jar.was_timed_from(self, before: Stopwatch) -> Bool {
+  if @recipe.oil == 0 or @recipe.vinegar == 0 { return @stopwatch == :unset }
+  @stopwatch == before.after_step(@is_whisked(), separation.is_separated(@census.sizes))
 }
 
 // `hand` is where the cook is holding the whisk, if they are.
@@ -143,8 +161,11 @@ pub fn Jar.step(edit self, hand: Vec2?) {
     @census == old @census and @census_age() == old @census_age() + 1
   }
 
+  claim @was_timed_from(old @stopwatch)
+
   @age += 1
-  is_whisked = @beat(hand)
+  @beat(hand)
+  is_whisked = @is_whisked()
   @flow.step(@mix)
   streamlines.carry(edit @mix, @flow, F32((F64(@age) * golden_ratio).floor_mod(1)))
   tearing.tear(edit @mix, @census, @flow, edit @dice)
@@ -162,12 +183,12 @@ pub fn Jar.step(edit self, hand: Vec2?) {
   }
 }
 
-// Returns whether the whisk is moving through the dressing.
-fn Jar.beat(edit self, hand: Vec2?) -> Bool {
+pub fn Jar.is_whisked(self) -> Bool { @whisk.is_beating(@depth()) }
+
+fn Jar.beat(edit self, hand: Vec2?) {
   @whisk.step(hand, @depth())
   @agitation = saturate(@agitation - 1 / (3.0 * steps_per_second))
-  stir = @whisk.stir(@depth()) else return false
+  stir = @whisk.stir(@depth()) else return
   @flow.stir(stir)
   @agitation = saturate(@agitation + stir.velocity.length_squared() * 0.02)
-  stir.velocity.length() > 0.1
 }

@@ -1,3 +1,4 @@
+import shading { vec2 }
 import ./rules/samples { counted }
 import ./whisk { routine_length }
 
@@ -66,4 +67,22 @@ test "the sizes trail a spoonful of oil by up to 90 cells, and then catch up" {
   }
 
   expect missed.max() == 90 and missed.last() == 0
+}
+
+test "the clock is held at zero only by a whisk that's moving in the dressing" {
+  var jar = whisked(Recipe { oil: 2, vinegar: 2, mustard: 2 })
+  expect jar.stopwatch == :running(0)
+
+  // It's held still in the liquid, which is 48 cells deep.
+  for _ in 0..30 { jar.step(vec2(44, 30)) }
+  expect jar.stopwatch is :running(15..=29)
+
+  // It's lifted out, and then waved about in the air.
+  for _ in 0..30 { jar.step(vec2(44, 100)) }
+  :running(time) = jar.stopwatch else panic("the clock isn't running")
+  for k in 0..30 { jar.step(vec2(F32(20 + k % 2 * 40), 100)) }
+  expect jar.stopwatch == :running(time + 30)
+
+  for k in 0..30 { jar.step(vec2(F32(20 + k % 2 * 40), 30)) }
+  expect jar.stopwatch == :running(0)
 }

@@ -30,6 +30,10 @@ pub unique type Kitchen {
   claim @jars.size == jar_count
   // A census misses only the oil that has landed since it was taken, which is at most 90 cells.
   claim every jar in @jars { jar.unmeasured_oil() <= 18 * jar.census_age() }
+  // No time counts toward a recipe until all of it is in the jar.
+  claim every jar in @jars {
+    jar.has_its_recipe() or jar.stopwatch is :unset | :running(0)
+  }
 
 // At first the recipes differ only in their mustard.
 export fn Kitchen.new() -> Kitchen {
@@ -59,6 +63,13 @@ export fn Kitchen.obey(edit self, order: Order) {
 
   claim if order is :empty(chosen) { @jars[chosen].is_bare() }
 
+  // A time stands until the whisk reaches the dressing.
+  claim if order is :whisk_all | :whisk(_) {
+    every index, before in old @jars {
+      @jars[index].stopwatch == before.stopwatch and @jars[index].census == before.census
+    }
+  }
+
   @idle_steps = 0
   match order {
     :whisk_all => for edit jar in @jars { jar.start_whisking() }
@@ -79,6 +90,27 @@ export fn Kitchen.step(edit self, hand: Hand?) {
 
   claim every index, before in old @jars { @jars[index].recipe == before.recipe }
 
+  claim every index, before in old @jars {
+    @jars[index].was_timed_from(if before.has_its_recipe() { before.stopwatch } else { :unset })
+  }
+
+  // A final time stays until the jar is whisked again.
+  claim every index, before in old @jars {
+    if before.stopwatch is :stopped(_) and not @jars[index].is_whisked() {
+      @jars[index].stopwatch == before.stopwatch
+    }
+  }
+
+  // A clock is only stopped by a census that's just been taken, of all the recipe's oil.
+  claim every index, jar in @jars {
+    if old @jars[index].stopwatch is not :stopped(_) and jar.stopwatch is :stopped(_) {
+      jar.census.is_separated()
+        and jar.census_age() == 0
+        and jar.census.oil() == jar.recipe.amounts().oil
+    }
+  }
+
+  if @idle_steps >= patience { @obey(:whisk_all) }
   @age += 1
   for index, edit jar in @jars {
     jar.pour()
@@ -90,7 +122,6 @@ export fn Kitchen.step(edit self, hand: Hand?) {
   is_busy =
     hand is not none or @jars.any(jar => jar.stopwatch is :running(_) or jar.stream is not none)
   @idle_steps = if is_busy { 0 } else { @idle_steps + 1 }
-  if @idle_steps >= patience { @obey(:whisk_all) }
 }
 
 export fn Kitchen.steps_taken(self) -> Int { @age }

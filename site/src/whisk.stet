@@ -70,3 +70,8 @@ pub fn Whisk.stir(self, depth: F32) -> Stir? {
     spin: 0.25 * @effort() * sin(@twirl / 6),
   }
 }
+
+// Whether it's moving through a liquid of this depth.
+pub fn Whisk.is_beating(self, depth: F32) -> Bool {
+  @stir(depth) is some(stir) and stir.velocity.length() > 0.1
+}

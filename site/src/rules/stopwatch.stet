@@ -16,6 +16,15 @@ pub fn Stopwatch.after_step(self, is_whisked: Bool, is_separated: Bool) -> Stopw
     }
   }
 
+  // Only whisking starts it, so a rest never changes a final time or makes one up.
+  claim if self is not :running(_) and not is_whisked { result == self }
+  claim if is_whisked and not is_separated { result == :running(0) }
+
+  // A stir that's too light to blend the dressing doesn't wipe its time, or give it one.
+  claim if is_whisked and is_separated {
+    result == if self is :stopped(_) { self } else { :unset }
+  }
+
   if is_whisked and not is_separated { return :running(0) }
   :running(steps) = self else return self
   if is_whisked { :unset } else if is_separated { :stopped(steps) } else { :running(steps + 1) }
