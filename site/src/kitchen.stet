@@ -2,7 +2,7 @@
 // faster here than JavaScript.
 import shading { Vec2 }
 import ./jar { Jar, steps_per_second }
-import ./notebook { Entry, Notebook }
+import ./notebook { Entry, Notebook, Trial }
 import ./reading { Reading }
 import ./recipe { Ingredient, Recipe }
 import ./rules/grid
@@ -37,6 +37,8 @@ pub unique type Kitchen {
 
 // At first the recipes differ only in their mustard.
 export fn Kitchen.new() -> Kitchen {
+  claim result.notebook.trials == []
+
   var jars = List<Jar>()
   for index, mustard in [0, 1, 2, 4] {
     jars.push(Jar(Recipe { oil: 4, vinegar: 4, mustard }, u32(index)))
@@ -70,6 +72,8 @@ export fn Kitchen.obey(edit self, order: Order) {
     }
   }
 
+  claim @notebook.trials == old @notebook.trials
+
   @idle_steps = 0
   match order {
     :whisk_all => for edit jar in @jars { jar.start_whisking() }
@@ -77,6 +81,15 @@ export fn Kitchen.obey(edit self, order: Order) {
     :add(index, ingredient) => @jars[index].add_spoonful(ingredient)
     :empty(index) =>
       @jars[index] = Jar(Recipe { oil: 0, vinegar: 0, mustard: 0 }, u32.wrap(@age + index))
+  }
+}
+
+// The time that a jar's clock has just stopped at, if it has.
+spec fn ended_trial(before: Jar, after: Jar) -> [Trial] {
+  if before.stopwatch is not :stopped(_) and after.stopwatch is :stopped(time) {
+    [Trial { recipe: before.recipe, time }]
+  } else {
+    []
   }
 }
 
@@ -110,6 +123,11 @@ export fn Kitchen.step(edit self, hand: Hand?) {
     }
   }
 
+  // The notebook gets each final time once, under the recipe that was timed, and nothing else.
+  claim @notebook.trials
+    == old @notebook.trials
+      + range_list(0, jar_count).flat_map(k => ended_trial(old @jars[k], @jars[k]))
+
   if @idle_steps >= patience { @obey(:whisk_all) }
   @age += 1
   for index, edit jar in @jars {
@@ -134,7 +152,11 @@ export fn Kitchen.readings(self) -> List<Reading> {
   @jars.map(Reading.of)
 }
 
-export fn Kitchen.results(self) -> List<Entry> { @notebook.entries() }
+export fn Kitchen.results(self) -> List<Entry> {
+  claim notebook.is_summary(result, @notebook.trials)
+
+  @notebook.entries()
+}
 
 export fn Kitchen.snapshots(self) -> List<Snapshot> { @jars.map(Snapshot.of) }
 

@@ -60,3 +60,26 @@ test "the whisks come back to an idle kitchen, but not while a jar is being time
   run(edit kitchen, 60)
   expect kitchen.jars[0].stopwatch == :running(time + 60)
 }
+
+fn final_time(kitchen: Kitchen, index: JarIndex) -> Int {
+  :stopped(time) = kitchen.jars[index].stopwatch else panic("the clock hasn't stopped")
+  time
+}
+
+test "the notebook has both times of a dead heat, and none from a jar that was disturbed" {
+  set_time_limit(120s)
+  plain = Recipe { oil: 1, vinegar: 1, mustard: 0 }
+  var kitchen = Kitchen { jars: List.filled(jar_count, Jar(plain, 5)) }
+  kitchen.obey(:whisk_all)
+  run(edit kitchen, 450)
+  expect kitchen.jars.all(jar => jar.stopwatch is :running(60..=70))
+
+  kitchen.obey(:add(1, :oil))
+  kitchen.obey(:empty(2))
+  run(edit kitchen, 900)
+  expect kitchen.readings().map(one => one.is_separated()) == [true, true, false, true]
+
+  time = final_time(kitchen, 0)
+  expect final_time(kitchen, 3) == time
+  expect kitchen.results() == [Entry { recipe: plain, tries: 2, latest: time, longest: time }]
+}
