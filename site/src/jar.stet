@@ -99,7 +99,7 @@ pub fn Jar.depth(self) -> F32 { depth_of(@mix.amounts) }
 
 fn depth_of(amounts: dressing.Amounts) -> F32 { F32(amounts.liquid()) / grid.columns }
 
-pub fn Jar.start_whisking(edit self) { @whisk.start_routine() }
+pub fn Jar.start_whisking(edit self) { @whisk = Whisk.for_routine() }
 
 // A jar with room accepts exactly one spoonful, which is yet to be poured, and gives up its old
 // recipe's time. Any other jar is left just as it was.
@@ -119,6 +119,7 @@ pub fn Jar.pour(edit self) {
   claim @recipe == old @recipe and (old @mix.amounts).fit_in(@mix.amounts)
   claim @census == old @census and @census_age() == old @census_age()
   claim @mix.amounts.oil <= old @mix.amounts.oil + pouring.rate
+  claim identical(@whisk, old @whisk)
   claim if old @has_its_recipe() { identical(self, old self) } else { @stopwatch == :unset }
 
   wanted = @recipe.amounts()
@@ -162,6 +163,9 @@ pub fn Jar.step(edit self, hand: Vec2?) {
   }
 
   claim @was_timed_from(old @stopwatch)
+
+  // The strokes depend on nothing in the dressing but its depth.
+  claim identical(@whisk, (old @whisk).after_step(hand, @depth()))
 
   @age += 1
   @beat(hand)

@@ -7,6 +7,7 @@ import ./reading { Reading }
 import ./recipe { Ingredient, Recipe }
 import ./rules/grid
 import ./snapshot { Cell, Snapshot }
+import ./whisk { Whisk }
 
 pub const jar_count = 4
 
@@ -64,6 +65,11 @@ export fn Kitchen.obey(edit self, order: Order) {
   }
 
   claim if order is :empty(chosen) { @jars[chosen].is_bare() }
+
+  // Every whisk that's called starts alike, whatever it was doing.
+  claim every index, jar in @jars {
+    if order == :whisk_all or order == :whisk(index) { identical(jar.whisk, Whisk.for_routine()) }
+  }
 
   // A time stands until the whisk reaches the dressing.
   claim if order is :whisk_all | :whisk(_) {
@@ -127,6 +133,14 @@ export fn Kitchen.step(edit self, hand: Hand?) {
   claim @notebook.trials
     == old @notebook.trials
       + range_list(0, jar_count).flat_map(k => ended_trial(old @jars[k], @jars[k]))
+
+  // A whisk feels only the hand that's in its own jar, and the depth there. So whisks that start
+  // alike in equally full jars make the same strokes, unless the cook takes hold of one.
+  claim every index, jar in @jars {
+    start = if old @idle_steps >= patience { Whisk.for_routine() } else { old @jars[index].whisk }
+    grip: Vec2? = if hand is some(held) and held.jar == index { held.at } else { none }
+    identical(jar.whisk, start.after_step(grip, jar.depth()))
+  }
 
   if @idle_steps >= patience { @obey(:whisk_all) }
   @age += 1

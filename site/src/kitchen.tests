@@ -83,3 +83,30 @@ test "the notebook has both times of a dead heat, and none from a jar that was d
   expect final_time(kitchen, 3) == time
   expect kitchen.results() == [Entry { recipe: plain, tries: 2, latest: time, longest: time }]
 }
+
+test "Whisk all gives equally full jars the same strokes, wherever their whisks were" {
+  set_time_limit(120s)
+  var kitchen = Kitchen {
+    jars: List.filled_by(
+      jar_count,
+      k => Jar(Recipe { oil: k, vinegar: 3 - k, mustard: k }, u32(k)),
+    ),
+  }
+
+  // One whisk is partway through its routine, and another has just been let go.
+  kitchen.obey(:whisk(1))
+  run(edit kitchen, 40, hand: Hand { jar: 2, at: vec2(20, 20) })
+  expect kitchen.jars.map(jar => jar.agitation > 0) == [false, true, true, false]
+
+  kitchen.obey(:whisk_all)
+  var stirred = 0
+  for _ in 0..420 {
+    kitchen.step(none)
+    strokes = kitchen.jars.map(jar => jar.whisk.stir(jar.depth()))
+    expect strokes == List.filled(jar_count, strokes[0])
+    if strokes[0] is not none { stirred += 1 }
+  }
+
+  // They last for a little over six seconds.
+  expect 360 < stirred < 390
+}

@@ -25,8 +25,9 @@ pub type Whisk {
 
 pub fn Whisk.new() -> Whisk { Whisk {} }
 
-// The routine is the same each time, so that recipes can be compared fairly.
-pub fn Whisk.start_routine(edit self) { (@routine_left, @twirl) = (routine_length, 0) }
+// A whisk that's about to begin the routine. That always starts from the hook and is the same each
+// time, so that recipes can be compared fairly.
+pub fn Whisk.for_routine() -> Whisk { Whisk { routine_left: routine_length } }
 
 fn routine_at(step: Int, depth: F32) -> Vec2 {
   time = F32(step) / 60
@@ -50,6 +51,12 @@ pub fn Whisk.step(edit self, hand: Vec2?, depth: F32) {
   @velocity = pull.normalize_or_zero() * min(pull.length(), limit)
   @at += @velocity
   @twirl += @effort() * 0.25
+}
+
+// The whisk a step later, for claims, which can't call a method that edits.
+pub fn Whisk.after_step(take self, hand: Vec2?, depth: F32) -> Whisk {
+  @step(hand, depth)
+  self
 }
 
 fn inside_jar(at: Vec2) -> Vec2 {
