@@ -70,7 +70,7 @@ view Picture() {
     on.mount={session.draw_on(element)}
     on.pointerdown={session.press(event)}
     on.pointermove={session.follow(event)}
-    on.pointerup={session.release()}
-    on.pointercancel={session.release()}
+    on.pointerup={session.release(event)}
+    on.pointercancel={session.release(event)}
   ></canvas>
 }

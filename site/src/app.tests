@@ -3,9 +3,10 @@ import test_tabs { BrowserTab, TestColor, css, open_blank_tab, wait }
 with test_tabs
 
 // The test's GPU is slow, so it only draws when `look` asks it to.
-fn open_kitchen() -> BrowserTab {
+fn open_kitchen(has_touch_screen: Bool = false) -> BrowserTab {
   tab = open_blank_tab()
   tab.add_gpu()
+  if has_touch_screen { tab.add_touch_screen() }
   tab.resize(864, 720)
   tab.visit("/")
   tab.set_gpu_drawing(false)
@@ -259,4 +260,71 @@ test "on a phone, the counter scrolls sideways and the page doesn't" {
   tab = open_kitchen()
   tab.resize(390, 760)
   expect tab.overflows_horizontally(css(".counter")) and not tab.overflows_horizontally(css("html"))
+}
+
+// A phone shows the first two jars. Those that a test doesn't use are emptied, to make it quicker.
+fn open_on_phone(jars_used: Int) -> BrowserTab {
+  tab = open_kitchen(has_touch_screen: true)
+  for jar in jars_used..4 { tab.tap("Empty jar {jar + 1}") }
+  tab.resize(390, 760)
+  tab
+}
+
+fn touch_in(tab: BrowserTab, jar: Int, x: F64, y: F64, finger: Int = 1) {
+  (left, top) = on_canvas(tab, jar, x, y)
+  tab.finger_down(css("canvas"), left, top, finger: finger)
+}
+
+fn slide_to(tab: BrowserTab, jar: Int, x: F64, y: F64, finger: Int = 1) {
+  (left, top) = on_canvas(tab, jar, x, y)
+  tab.finger_move(css("canvas"), left, top, finger: finger)
+}
+
+test "a finger whisks a jar without scrolling the counter, and its clock starts when it lifts" {
+  set_time_limit(20m)
+  tab = open_on_phone(1)
+
+  // Holding the whisk still keeps it out of the opening race.
+  touch_in(tab, 0, 70, 112)
+  wait(2s)
+  expect tab.texts(css(".verdict"))[0] == "Separated"
+
+  for k in 3..30 {
+    slide_to(tab, 0, 44 + 28 * F64(k).cos(), 55 + 28 * F64(k).sin())
+    wait(100ms)
+  }
+
+  expect tab.texts(css(".verdict"))[0] == "Blended" and tab.texts(css(".clock"))[0] == "0:00"
+  expect tab.bounding_box(css("canvas")).x == 0
+
+  tab.finger_up()
+  wait(1500ms)
+  expect tab.texts(css(".clock"))[0] == "0:01"
+}
+
+test "a second finger doesn't disturb a drag, and an interrupted touch lets go of the whisk" {
+  set_time_limit(20m)
+  tab = open_on_phone(2)
+  touch_in(tab, 0, 44, 112)
+  wait(100ms)
+  touch_in(tab, 1, 44, 112, finger: 2)
+  slide_to(tab, 1, 30, 112, finger: 2)
+  wait(100ms)
+  tab.finger_up(finger: 2)
+  wait(2500ms)
+  look(tab)
+
+  // The first whisk is still where it's held, and the second jar's routine has gone on.
+  expect is_steel(color_in(tab, 0, 43, 170))
+  expect tab.texts(css(".verdict"))[..2] == ["Separated", "Blended"]
+
+  tab.cancel_touch()
+  wait(1s)
+  look(tab)
+  expect not is_steel(color_in(tab, 0, 43, 170))
+
+  touch_in(tab, 0, 44, 112, finger: 2)
+  wait(1s)
+  look(tab)
+  expect is_steel(color_in(tab, 0, 43, 170))
 }

@@ -25,8 +25,11 @@ var orders: List<Order> = [:whisk_all]
 // `pointer` runs from (0, 0) to (1, 1) across the canvas.
 var pointer = Vec2.zero()
 
-// A drag keeps to the jar where it began, so a wide stroke doesn't spoil a neighbor's time.
-var held_jar: JarIndex? = none
+// A drag keeps to the jar and the finger that it began with, so neither a wide stroke nor a stray
+// touch spoils a neighbor's time.
+data Drag { jar: JarIndex, pointer_id: Int }
+
+var drag: Drag? = none
 
 pub fn draw_on(canvas: HTMLCanvasElement) { @screen = canvas }
 
@@ -43,17 +46,22 @@ pub fn toggle_magnifier() {
   (@is_magnifying, @pointer) = (not @is_magnifying, vec2(0.375, 0.68))
 }
 
+fn is_stray(event: PointerEvent) -> Bool { @drag is some(held) and held.pointer_id != event.id }
+
 pub fn follow(event: PointerEvent) {
+  if is_stray(event) { return }
   @pointer = vec2(F32(event.x / max(event.width, 1)), F32(event.y / max(event.height, 1)))
 }
 
 pub fn press(event: PointerEvent) {
   follow(event)
-  if event.button != 0 or @is_magnifying { return }
-  (@held_jar, @is_paused) = (nearest_jar(@pointer), false)
+  if event.button != 0 or @is_magnifying or is_stray(event) { return }
+  (@drag, @is_paused) = (Drag { jar: nearest_jar(@pointer), pointer_id: event.id }, false)
 }
 
-pub fn release() { @held_jar = none }
+pub fn release(event: PointerEvent) {
+  if not is_stray(event) { @drag = none }
+}
 
 // A browser may take its GPU away, as after a long sleep, and then have none for a while.
 task find_gpu {
@@ -97,7 +105,7 @@ task play {
 
 fn advance(edit kitchen: Kitchen, stage: Stage) {
   while not @orders.is_empty() { kitchen.obey(@orders.remove(0)) }
-  kitchen.step(if @held_jar is some(held) { stage.hand_at(@pointer, held) } else { none })
+  kitchen.step(if @drag is some(held) { stage.hand_at(@pointer, held.jar) } else { none })
   if kitchen.steps_taken() % steps_per_reading == 0 {
     (@readings, @results) = (kitchen.readings(), kitchen.results())
   }
