@@ -29,6 +29,14 @@ test "coverage is the share of the border's room that's taken" {
   expect census.total_coverage() == 0.125
 }
 
+test "mustard that's heaped on one stretch of border covers only that stretch" {
+  var mix = painted(4, (x, _) => if x < 3 { first_droplet } else { vinegar })
+  at = grid.place(2, 0)
+  for _ in 0..100 { mix.add_grain(at) }
+  mix.coat(at, at)
+  expect Census.of(edit mix).coverage_of(first_droplet) == 0.25
+}
+
 // The sizes of the droplets in a patch of 6 by 6 cells, found by passing the lowest index around.
 fn slow_sizes(patch: [Content]) -> List<Int> {
   var groups = List.filled_by(36, k => k)

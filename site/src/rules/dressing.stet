@@ -39,6 +39,8 @@ pub type Dressing {
   claim @contents.count(is_oil) == @amounts.oil
   claim @contents.count(content => content == vinegar) == @amounts.vinegar
   claim @coats.sum(coat => Int(coat)) + @loose.sum(grains => Int(grains)) == @amounts.mustard
+  // No stretch of border has a coat of more than four grains.
+  claim every coat in @coats { coat <= 4 }
   // Only oil is ever coated, and no mustard strays out of the liquid.
   claim every at in 0..cell_count { @coats[at] == 0 or is_oil(@contents[at]) }
   claim every at in 0..cell_count { @loose[at] == 0 or @contents[at] != nothing }
