@@ -49,11 +49,7 @@ test "one spoonful is all in the jar within two seconds, and the stream then end
 
   var jar = Jar(Recipe { oil: 1, vinegar: 1, mustard: 0 }, 1)
   jar.add_spoonful(ingredient)
-  for _ in 0..2 * steps_per_second {
-    jar.pour()
-    jar.step(none)
-  }
-
+  run(edit jar, 2 * steps_per_second)
   expect counted(jar.mix) == expected and jar.stream is none
 }
 
@@ -61,8 +57,7 @@ test "the sizes trail a spoonful of oil by up to 90 cells, and then catch up" {
   var jar = Jar(Recipe { oil: 4, vinegar: 4, mustard: 0 }, 1), missed = List<Int>()
   jar.add_spoonful(:oil)
   for _ in 0..90 {
-    jar.pour()
-    jar.step(none)
+    run(edit jar, 1)
     missed.push(counted(jar.mix).oil - jar.census.sizes.sum(size => Int(size)))
   }
 
@@ -85,4 +80,35 @@ test "the clock is held at zero only by a whisk that's moving in the dressing" {
 
   for k in 0..30 { jar.step(vec2(F32(20 + k % 2 * 40), 30)) }
   expect jar.stopwatch == :running(0)
+}
+
+type Act = add(Ingredient) | whisk | hold(x: i8, y: i8) | rest
+type Acts = List<Act> where it.size <= 8
+
+// The kitchen steps a jar in the same way.
+fn run(edit jar: Jar, steps: Int, hand: Vec2? = none) {
+  for _ in 0..steps {
+    jar.pour()
+    jar.step(hand)
+  }
+}
+
+test "whatever a cook does to an empty jar, its spoonfuls arrive and lie level" (
+  acts: Acts,
+  seed: u32,
+) {
+  set_time_limit(10m)
+  var jar = Jar(Recipe { oil: 0, vinegar: 0, mustard: 0 }, seed)
+  for act in acts {
+    if act is :add(ingredient) { jar.add_spoonful(ingredient) }
+    if act is :whisk { jar.start_whisking() }
+    run(edit jar, 20, hand: if act is :hold(x, y) { vec2(F32(x), F32(y)) } else { none })
+  }
+
+  for _ in 0..2 * acts.size * steps_per_second {
+    if jar.mix.amounts != jar.recipe.amounts() { run(edit jar, 1) }
+  }
+
+  expect counted(jar.mix) == jar.recipe.amounts()
+  for k in 0..jar.mix.amounts.liquid() { expect jar.mix.has_liquid(grid.nth_place(k)) }
 }
