@@ -73,9 +73,13 @@ export fn Kitchen.obey(edit self, order: Order) {
 
   // A time stands until the whisk reaches the dressing.
   claim if order is :whisk_all | :whisk(_) {
-    every index, before in old @jars {
-      @jars[index].stopwatch == before.stopwatch and @jars[index].census == before.census
-    }
+    every index, before in old @jars { @jars[index].stopwatch == before.stopwatch }
+  }
+
+  // Only emptying a jar changes its census, or when its next one is due.
+  claim every index, before in old @jars {
+    order == :empty(index)
+      or (@jars[index].census == before.census and @jars[index].census_age() == before.census_age())
   }
 
   claim @notebook.trials == old @notebook.trials
