@@ -82,6 +82,13 @@ test "the clock is held at zero only by a whisk that's moving in the dressing" {
   expect jar.stopwatch == :running(0)
 }
 
+// A jar's seed is also its age, and at 86,132,038 steps the current's phase rounds up to 1.
+test "a jar that has stood for 16 days carries on" {
+  var jar = Jar(Recipe { oil: 1, vinegar: 1, mustard: 0 }, 86_132_030)
+  run(edit jar, 20)
+  expect counted(jar.mix) == jar.recipe.amounts() and jar.census.is_separated()
+}
+
 type Act = add(Ingredient) | whisk | hold(x: i8, y: i8) | rest
 type Acts = List<Act> where it.size <= 8
 
