@@ -34,6 +34,11 @@ pub fn carry(edit mix: Dressing, flow: Current, phase: F32) {
 fn bit(level: i16) -> u16 { 1 << (level & 15) }
 
 fn corner_levels(flow: Current, phase: F32) -> List<i16> {
+  // The level is 0 all along the glass and the surface, so no contour leads out of the liquid.
+  claim every at, level in result {
+    level == 0 or (0 < grid.column_of(at) < grid.columns and 0 < grid.row_of(at) < flow.depth)
+  }
+
   var levels = List.filled(cell_count, i16(0))
   for y in 1..flow.depth {
     for x, stream in flow.stream_along(y) {
