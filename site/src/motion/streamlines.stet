@@ -41,8 +41,9 @@ fn corner_levels(flow: Current, phase: F32) -> List<i16> {
 
   var levels = List.filled(cell_count, i16(0))
   for y in 1..flow.depth {
-    for x, stream in flow.stream_along(y) {
-      level = (stream + phase).floor()
+    streams = flow.stream_along(y)
+    for x in 1..grid.columns {
+      level = (streams[x] + phase).floor()
       levels[grid.place(x, y)] = i16(level.to_int_clamped(-1000, 1000))
     }
   }
