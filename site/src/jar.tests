@@ -82,6 +82,20 @@ test "the clock is held at zero only by a whisk that's moving in the dressing" {
   expect jar.stopwatch == :running(0)
 }
 
+test "a quick whisk is timed, though the oil only breaks up after the whisk has left" {
+  var jar = Jar(Recipe { oil: 4, vinegar: 4, mustard: 4 }, 1)
+  for k in 0..30 {
+    jar.step(vec2(44 + 28 * (F32(k) / 6).cos(), 55 + 28 * (F32(k) / 6).sin()))
+  }
+
+  while jar.is_whisked() { jar.step(none) }
+  expect jar.census.is_separated()
+
+  run(edit jar, 2 * steps_per_second)
+  expect not jar.census.is_separated()
+  expect jar.stopwatch is :running(60..=119)
+}
+
 // A jar's seed is also its age, and at 86,132,038 steps the current's phase rounds up to 1.
 test "a jar that has stood for 16 days carries on" {
   var jar = Jar(Recipe { oil: 1, vinegar: 1, mustard: 0 }, 86_132_030)
