@@ -33,7 +33,7 @@ pub unique type Kitchen {
   claim every jar in @jars { jar.unmeasured_oil() <= 18 * jar.census_age() }
   // No time counts toward a recipe until all of it is in the jar.
   claim every jar in @jars {
-    jar.has_its_recipe() or jar.stopwatch is :unset | :running(0)
+    jar.has_its_recipe() or jar.stopwatch is :unset | :stirred(none) | :running(0)
   }
 
 // At first the recipes differ only in their mustard.
@@ -149,6 +149,10 @@ export fn Kitchen.step(edit self, hand: Hand?) {
   if @idle_steps >= patience { @obey(:whisk_all) }
   @age += 1
   for index, edit jar in @jars {
+    invariant @notebook.trials
+      == old @notebook.trials
+        + range_list(0, index).flat_map(k => ended_trial(old @jars[k], @jars[k]))
+
     jar.pour()
     was_running = jar.stopwatch is :running(_)
     jar.step(if hand is some(held) and held.jar == index { held.at } else { none })

@@ -18,7 +18,8 @@ pub fn verdict(reading: Reading) -> Text {
   // Once a jar has both liquids, the sizes alone choose between the two words.
   claim says_separated == (is_dressing and separation.is_separated(reading.sizes))
   claim (result == "Blended") == (is_dressing and not separation.is_separated(reading.sizes))
-  claim (result == "Separated after") == (says_separated and reading.stopwatch is :stopped(_))
+  claim (result == "Separated after")
+    == (says_separated and reading.stopwatch is :stopped(_) | :stirred(some(_)))
 
   (has_oil, has_vinegar) = (not reading.sizes.is_empty(), reading.recipe.vinegar > 0)
   if not has_vinegar {
@@ -27,12 +28,9 @@ pub fn verdict(reading: Reading) -> Text {
 
   if not has_oil { return "Needs oil" }
   if not reading.is_separated() { return "Blended" }
-  if reading.stopwatch is :stopped(_) { "Separated after" } else { "Separated" }
+  if reading.stopwatch.final_time() is not none { "Separated after" } else { "Separated" }
 }
 
 pub fn clock(reading: Reading) -> Text {
-  match reading.stopwatch {
-    :unset => "not timed"
-    :running(steps) | :stopped(steps) => minutes_and_seconds(steps)
-  }
+  reading.stopwatch.time().map(steps => minutes_and_seconds(steps)) else "not timed"
 }
