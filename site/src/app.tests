@@ -124,6 +124,25 @@ test "the whisk goes where it's held, and leaves when it's let go" {
   expect not is_steel(color_in(tab, 2, 43, 170))
 }
 
+test "a press on the page's title, or in a jar's neck, leaves the jar's clock running" {
+  set_time_limit(20m)
+  tab = open_kitchen()
+  for jar in 1..4 { tab.click("Empty jar {jar + 1}") }
+  wait(8s)
+
+  var clocks = List<Text>()
+  for (left, top) in [(108.0, 25.0), on_canvas(tab, 0, 44, 138)] {
+    tab.point_at(css("canvas"), left, top)
+    tab.pointer_down()
+    wait(500ms)
+    tab.pointer_up()
+    wait(500ms)
+    clocks.push(tab.texts(css(".clock"))[0])
+  }
+
+  expect clocks == ["0:02", "0:03"]
+}
+
 test "the picture comes back after the GPU is lost" {
   set_time_limit(8m)
   tab = open_kitchen()
