@@ -143,6 +143,27 @@ test "a press on the page's title, or in a jar's neck, leaves the jar's clock ru
   expect clocks == ["0:02", "0:03"]
 }
 
+// Taking up a whisk ends a pause, which is a quick way to tell.
+fn takes_whisk(tab: BrowserTab, jar: Int, x: F64, y: F64) -> Bool {
+  if tab.attribute("Pause", "aria-pressed") != "true" { tab.click("Pause") }
+  point_in(tab, jar, x, y)
+  tab.pointer_down()
+  tab.pointer_up()
+  tab.attribute("Pause", "aria-pressed") != "true"
+}
+
+test "a press takes up a whisk anywhere on a jar, and nowhere else" {
+  set_time_limit(8m)
+  tab = open_kitchen()
+  for jar in 0..4 {
+    for x in [-6.0, 10.0, 78.0, 94.0] {
+      for y in [-12.0, 2.0, 70.0, 142.0, 152.0] {
+        expect takes_whisk(tab, jar, x, y) == (0 < x < 88 and 0 < y < 146)
+      }
+    }
+  }
+}
+
 test "the picture comes back after the GPU is lost" {
   set_time_limit(8m)
   tab = open_kitchen()
