@@ -59,8 +59,10 @@ pub fn Whisk.after_step(take self, hand: Vec2?, depth: F32) -> Whisk {
   self
 }
 
+// It can be lifted clear of a full jar, into the neck, which is narrower.
 fn inside_jar(at: Vec2) -> Vec2 {
-  at.max(reach).min(vec2(grid.columns - reach.x, grid.rows - 8))
+  side = reach.x + 7 * saturate((at.y - grid.rows + 8) / reach.y)
+  at.max(vec2(side, reach.y)).min(vec2(grid.columns - side, grid.rows + reach.y + 4))
 }
 
 // How hard it's being beaten, from 0 to 1.

@@ -6,6 +6,7 @@ import shading { Vec2, vec2 }
 import ../jar { steps_per_second }
 import ../kitchen { JarIndex, Kitchen, Order }
 import ../notebook { Entry }
+import ../picture/glass
 import ../picture/scene
 import ../picture/stage { Stage, nearest_jar }
 import ../reading { Reading }
@@ -56,7 +57,11 @@ pub fn follow(event: PointerEvent) {
 pub fn press(event: PointerEvent) {
   follow(event)
   if event.button != 0 or @is_magnifying or is_stray(event) { return }
-  (@drag, @is_paused) = (Drag { jar: nearest_jar(@pointer), pointer_id: event.id }, false)
+
+  stage = Stage(F32(max(event.width, 1) / max(event.height, 1)))
+  hand = stage.hand_at(@pointer, nearest_jar(@pointer))
+  if not glass.contains(hand.at) { return }
+  (@drag, @is_paused) = (Drag { jar: hand.jar, pointer_id: event.id }, false)
 }
 
 pub fn release(event: PointerEvent) {

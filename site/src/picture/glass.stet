@@ -28,6 +28,8 @@ fn to_outside(at: Vec2) -> F32 {
   max(min(to_inside(at) - wall - 1.3 * thread(at), base), at.y - mouth)
 }
 
+pub fn contains(at: Vec2) -> Bool { to_outside(at) <= 0 }
+
 // The height of the screw thread around the neck, from 0 to 1.
 fn thread(at: Vec2) -> F32 {
   saturate(sin(at.y * 1.25 - at.x * 0.03)) * smoothstep(shoulder + 1, shoulder + 3, at.y)
