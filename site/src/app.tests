@@ -368,3 +368,14 @@ test "a second finger doesn't disturb a drag, and an interrupted touch lets go o
   look(tab)
   expect is_steel(color_in(tab, 0, 43, 170))
 }
+
+test "turning on the magnifier doesn't move a whisk that's being held" {
+  set_time_limit(8m)
+  tab = open_on_phone(1)
+  touch_in(tab, 0, 44, 112)
+  wait(500ms)
+  tab.press_in("Magnify", "enter")
+  wait(500ms)
+  look(tab)
+  expect is_steel(color_in(tab, 0, 43, 170))
+}
