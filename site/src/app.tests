@@ -369,13 +369,20 @@ test "a second finger doesn't disturb a drag, and an interrupted touch lets go o
   expect is_steel(color_in(tab, 0, 43, 170))
 }
 
-test "turning on the magnifier doesn't move a whisk that's being held" {
-  set_time_limit(8m)
+test "no button or key for looking at the jars moves a whisk that's being held" {
+  set_time_limit(20m)
   tab = open_on_phone(1)
   touch_in(tab, 0, 44, 112)
   wait(500ms)
-  tab.press_in("Magnify", "enter")
-  wait(500ms)
-  look(tab)
-  expect is_steel(color_in(tab, 0, 43, 170))
+  for (button, keys) in [
+    ("Magnify", "enter right right down down enter"),
+    ("Pause", "enter enter"),
+    ("Notebook", "enter escape"),
+  ] {
+    tab.focus(button)
+    for key in keys.split(' ') { tab.press(key) }
+    wait(300ms)
+    look(tab)
+    expect is_steel(color_in(tab, 0, 43, 170))
+  }
 }
