@@ -23,12 +23,12 @@ pub var is_magnifying = false
 var screen: HTMLCanvasElement? = none
 var orders: List<Order> = [:whisk_all]
 
-// `pointer` runs from (0, 0) to (1, 1) across the canvas.
-var pointer = Vec2.zero()
+// This and a drag's `at` run from (0, 0) to (1, 1) across the canvas.
+var lens_at = Vec2.zero()
 
 // A drag keeps to the jar and the finger that it began with, so neither a wide stroke nor a stray
 // touch spoils a neighbor's time.
-data Drag { jar: JarIndex, pointer_id: Int }
+data Drag { jar: JarIndex, pointer_id: Int, at: Vec2 }
 
 var drag: Drag? = none
 
@@ -44,14 +44,18 @@ pub fn toggle_pause() { @is_paused = not @is_paused }
 
 // The magnifier starts over the second jar's dressing.
 pub fn toggle_magnifier() {
-  (@is_magnifying, @pointer) = (not @is_magnifying, vec2(0.375, 0.68))
+  (@is_magnifying, @lens_at) = (not @is_magnifying, vec2(0.375, 0.68))
 }
 
 fn is_stray(event: PointerEvent) -> Bool { @drag is some(held) and held.pointer_id != event.id }
 
+fn place_of(event: PointerEvent) -> Vec2 {
+  vec2(F32(event.x / max(event.width, 1)), F32(event.y / max(event.height, 1)))
+}
+
 pub fn follow(event: PointerEvent) {
   if is_stray(event) { return }
-  @pointer = vec2(F32(event.x / max(event.width, 1)), F32(event.y / max(event.height, 1)))
+  if edit @drag is some(held) { held.at = place_of(event) } else { @lens_at = place_of(event) }
 }
 
 pub fn press(event: PointerEvent) {
@@ -59,9 +63,10 @@ pub fn press(event: PointerEvent) {
   if event.button != 0 or @is_magnifying or is_stray(event) { return }
 
   stage = Stage(F32(max(event.width, 1) / max(event.height, 1)))
-  hand = stage.hand_at(@pointer, nearest_jar(@pointer))
+  at = place_of(event)
+  hand = stage.hand_at(at, nearest_jar(at))
   if not glass.contains(hand.at) { return }
-  (@drag, @is_paused) = (Drag { jar: hand.jar, pointer_id: event.id }, false)
+  (@drag, @is_paused) = (Drag { jar: hand.jar, pointer_id: event.id, at }, false)
 }
 
 pub fn release(event: PointerEvent) {
@@ -103,14 +108,14 @@ task play {
       steps_due -= 1
     }
 
-    magnifier = if @is_magnifying { stage.hand_at(@pointer, nearest_jar(@pointer)) } else { none }
+    magnifier = if @is_magnifying { stage.hand_at(@lens_at, nearest_jar(@lens_at)) } else { none }
     scene.draw(kitchen, canvas, stage, magnifier)
   }
 }
 
 fn advance(edit kitchen: Kitchen, stage: Stage) {
   while not @orders.is_empty() { kitchen.obey(@orders.remove(0)) }
-  kitchen.step(if @drag is some(held) { stage.hand_at(@pointer, held.jar) } else { none })
+  kitchen.step(if @drag is some(held) { stage.hand_at(held.at, held.jar) } else { none })
   if kitchen.steps_taken() % steps_per_reading == 0 {
     (@readings, @results) = (kitchen.readings(), kitchen.results())
   }
