@@ -284,6 +284,24 @@ test "the magnifier shows the cells, and the room that a border has for mustard"
   expect [35.5, 40.5, 45.5].any(x => colors_up(tab, 3, x, 43, 58).count(is_mustard) >= 3)
 }
 
+// Without the lens, this point is all oil, and the same from one pixel to the next. With the lens
+// over it, the dark lines between the cells cross it.
+fn is_magnified(tab: BrowserTab, jar: Int) -> Bool {
+  look(tab)
+  reds = colors_up(tab, jar, 46.5, 62, 74).map(c => Int(c.r))
+  (reds.max() else 0) - (reds.min() else 0) > 30
+}
+
+test "the magnifier can be moved to the first jar by keyboard" {
+  set_time_limit(8m)
+  tab = open_kitchen()
+  tab.press_in("Pause", "enter")
+  tab.press_in("Magnify", "enter")
+  expect is_magnified(tab, 1) and not is_magnified(tab, 0)
+  for _ in 0..12 { tab.press("left") }
+  expect is_magnified(tab, 0) and not is_magnified(tab, 1)
+}
+
 test "nothing happens during a pause" {
   set_time_limit(8m)
   tab = open_kitchen()
