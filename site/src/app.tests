@@ -1,4 +1,4 @@
-import test_tabs { BrowserTab, TestColor, css, open_blank_tab, wait }
+import test_tabs { BrowserTab, TestColor, css, open_blank_tab, role, wait }
 
 with test_tabs
 
@@ -292,14 +292,39 @@ fn is_magnified(tab: BrowserTab, jar: Int) -> Bool {
   (reds.max() else 0) - (reds.min() else 0) > 30
 }
 
-test "the magnifier can be moved to the first jar by keyboard" {
-  set_time_limit(8m)
+test "the arrow keys take the magnifier to each jar, and up and down, but not off the picture" {
+  set_time_limit(20m)
   tab = open_kitchen()
   tab.press_in("Pause", "enter")
   tab.press_in("Magnify", "enter")
   expect is_magnified(tab, 1) and not is_magnified(tab, 0)
   for _ in 0..12 { tab.press("left") }
   expect is_magnified(tab, 0) and not is_magnified(tab, 1)
+
+  for _ in 0..20 { tab.press("left") }
+  for _ in 0..30 { tab.press("right") }
+  expect is_magnified(tab, 2)
+  for _ in 0..12 { tab.press("right") }
+  expect is_magnified(tab, 3)
+
+  for _ in 0..12 { tab.press("down") }
+  expect not is_magnified(tab, 3)
+  for _ in 0..20 { tab.press("up") }
+  expect is_magnified(tab, 3)
+}
+
+test "the Tab key reaches every tip that the mouse can" {
+  set_time_limit(8m)
+  tab = open_kitchen()
+  tab.press_in("Pause", "enter")
+  tab.focus("Notebook")
+  var shown = 0
+  while not tab.is_focused("Empty jar 4") {
+    tab.press("tab")
+    if tab.count(css("[data-tip]:focus")) == 1 and tab.is_visible(role(:tooltip)) { shown += 1 }
+  }
+
+  expect shown == tab.count(css("[data-tip]"))
 }
 
 test "nothing happens during a pause" {
