@@ -1,7 +1,9 @@
 // The page: a picture of the jars, with a bar above it and a card below each jar.
 import browser
 import icons { Icon }
+import shading { vec2 }
 import site
+import widgets/shortcuts { Command }
 import widgets/tooltips
 import ./page/card { Card }
 import ./page/results { Results }
@@ -11,8 +13,24 @@ const config = site.Config { wasm: ["site/src/kitchen"] }
 
 var is_notebook_open = false
 
+const lens_moves = [
+  Command { id: vec2(-1, 0), label: "Move the magnifier left", keys: "left" },
+  Command { id: vec2(1, 0), label: "Move the magnifier right", keys: "right" },
+  Command { id: vec2(0, -1), label: "Move the magnifier up", keys: "up" },
+  Command { id: vec2(0, 1), label: "Move the magnifier down", keys: "down" },
+]
+
 view Page() {
-  <main class="dark">
+  var listener = shortcuts.Listener()
+
+  <main
+    class="dark"
+    on.keydown={
+      if session.is_magnifying and @listener.press(event, lens_moves) is some(way) {
+        session.move_lens(way)
+      }
+    }
+  >
     <TopBar/>
     <div class="counter">
       <Picture/>
@@ -45,6 +63,7 @@ view TopBar() {
       <button
         class="ghost"
         aria-pressed={session.is_magnifying}
+        data-tip="The pointer or the arrow keys move the magnifier."
         on.click={session.toggle_magnifier()}
       >
         <Icon name={icons.search}/><span>"Magnify"</span>

@@ -51,6 +51,9 @@ view SizeBar(sizes: [u16]) {
 
   <div
     class="sizes"
+    role="img"
+    aria-label="Droplet sizes"
+    tabindex="0"
     data-tip="The oil, droplet by droplet. It has separated when its pools, in orange, reach the mark."
   >
     for k, size in drawn key k {

@@ -2,7 +2,7 @@
 import browser
 import gpu
 import graphics
-import shading { Vec2, vec2 }
+import shading { Vec2, saturate, vec2 }
 import ../jar { steps_per_second }
 import ../kitchen { JarIndex, Kitchen, Order }
 import ../notebook { Entry }
@@ -46,6 +46,9 @@ pub fn toggle_pause() { @is_paused = not @is_paused }
 pub fn toggle_magnifier() {
   (@is_magnifying, @lens_at) = (not @is_magnifying, vec2(0.375, 0.68))
 }
+
+// A move is less than the lens shows, so that none of the cells is skipped.
+pub fn move_lens(way: Vec2) { @lens_at = (@lens_at + way / 48).map(saturate) }
 
 fn is_stray(event: PointerEvent) -> Bool { @drag is some(held) and held.pointer_id != event.id }
 
