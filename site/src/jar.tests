@@ -96,6 +96,13 @@ test "a quick whisk is timed, though the oil only breaks up after the whisk has 
   expect jar.stopwatch is :running(60..=119)
 }
 
+test "oil that's poured into an empty jar is one droplet" {
+  var jar = Jar(Recipe { oil: 0, vinegar: 0, mustard: 0 }, 0)
+  jar.add_spoonful(:oil)
+  run(edit jar, 42)
+  expect jar.census.sizes.size == 1
+}
+
 // A jar's seed is also its age, and at 86,132,038 steps the current's phase rounds up to 1.
 test "a jar that has stood for 16 days carries on" {
   var jar = Jar(Recipe { oil: 1, vinegar: 1, mustard: 0 }, 86_132_030)
