@@ -121,17 +121,19 @@ fn run(edit jar: Jar, steps: Int, hand: Vec2? = none) {
   }
 }
 
+fn perform(edit jar: Jar, act: Act) {
+  if act is :add(ingredient) { jar.add_spoonful(ingredient) }
+  if act is :whisk { jar.start_whisking() }
+  run(edit jar, 20, hand: if act is :hold(x, y) { vec2(F32(x), F32(y)) } else { none })
+}
+
 test "whatever a cook does to an empty jar, its spoonfuls arrive and lie level" (
   acts: Acts,
   seed: u32,
 ) {
   set_time_limit(10m)
   var jar = Jar(Recipe { oil: 0, vinegar: 0, mustard: 0 }, seed)
-  for act in acts {
-    if act is :add(ingredient) { jar.add_spoonful(ingredient) }
-    if act is :whisk { jar.start_whisking() }
-    run(edit jar, 20, hand: if act is :hold(x, y) { vec2(F32(x), F32(y)) } else { none })
-  }
+  for act in acts { perform(edit jar, act) }
 
   for _ in 0..2 * acts.size * steps_per_second {
     if jar.mix.amounts != jar.recipe.amounts() { run(edit jar, 1) }
@@ -139,4 +141,17 @@ test "whatever a cook does to an empty jar, its spoonfuls arrive and lie level" 
 
   expect counted(jar.mix) == jar.recipe.amounts()
   for k in 0..jar.mix.amounts.liquid() { expect jar.mix.has_liquid(grid.nth_place(k)) }
+}
+
+test "without vinegar, oil has no borders for a whisk to tear or mustard to coat" (
+  acts: Acts,
+  seed: u32,
+) {
+  set_time_limit(10m)
+  var jar = Jar(Recipe { oil: 0, vinegar: 0, mustard: 0 }, seed)
+  jar.add_spoonful(:oil)
+  for act in acts.filter(one => one != :add(:vinegar)) {
+    perform(edit jar, act)
+    expect jar.census.sizes.size <= 1 and jar.mix.coats.all(coat => coat == 0)
+  }
 }
