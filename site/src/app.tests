@@ -338,6 +338,19 @@ test "nothing happens during a pause" {
   expect not tab.texts(css(".droplets")).has("1 droplet")
 }
 
+test "a card agrees with its jar during a pause, whichever step that comes at" {
+  set_time_limit(8m)
+  tab = open_kitchen()
+  tab.click("Empty jar 1")
+  for spoons in 1..=10 {
+    tab.click("Add oil to jar 1")
+    wait(50ms)
+    tab.click("Pause")
+    wait(50ms)
+    expect tab.texts(css(".spoons"))[..3] == ["{spoons}", "0", "0"]
+  }
+}
+
 test "on a phone, the counter scrolls sideways and the page doesn't" {
   set_time_limit(8m)
   tab = open_kitchen()
