@@ -108,6 +108,10 @@ task play {
     stage = Stage(F32(max(canvas.width, 1)) / F32(max(canvas.height, 1)))
     while steps_due >= 1 {
       if not @is_paused { advance(edit kitchen, stage) }
+      if @is_paused or kitchen.steps_taken() % steps_per_reading == 0 {
+        (@readings, @results) = (kitchen.readings(), kitchen.results())
+      }
+
       steps_due -= 1
     }
 
@@ -119,7 +123,4 @@ task play {
 fn advance(edit kitchen: Kitchen, stage: Stage) {
   while not @orders.is_empty() { kitchen.obey(@orders.remove(0)) }
   kitchen.step(if @drag is some(held) { stage.hand_at(held.at, held.jar) } else { none })
-  if kitchen.steps_taken() % steps_per_reading == 0 {
-    (@readings, @results) = (kitchen.readings(), kitchen.results())
-  }
 }
