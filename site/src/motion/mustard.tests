@@ -23,6 +23,16 @@ test "a lot of mustard fills the border, and the rest stays loose" {
   expect mix.loose.sum(grains => Int(grains)) == 648
 }
 
+// The claims limit a cell's coat, but not the grains that lie loose in it.
+test "a full border passes the rest on to the vinegar, wherever it came from" {
+  mix = steeped(each(500, 1000, 3000), each(0, 6, 11))
+  for y in 6..12 {
+    expect mix.loose[grid.place(0, y)..grid.place(grid.columns, y)].all(grains => grains == 0)
+  }
+
+  expect grains_on_border(mix) == 352
+}
+
 test "a border that disappears lets go of its coat" {
   var mix = painted(2, (_, y) => first_droplet + u16(y)), dice = Dice(1)
   at = grid.place(5, 0)
