@@ -135,7 +135,7 @@ pub fn Jar.pour(edit self) {
   to_come = pouring.lacking(@mix.amounts, wanted, stream.ingredient)
   @stream = stream.fallen(depth_of(@mix.amounts), to_come)
 
-  // A recipe is only timed once all of it has been whisked.
+  // A recipe is only timed if it's whisked after the last of it has landed.
   @stopwatch = :unset
 }
 

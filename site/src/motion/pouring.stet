@@ -74,8 +74,8 @@ pub fn land(edit mix: Dressing, ingredient: Ingredient, wanted: Amounts, edit di
   }
 }
 
-// Oil becomes part of any oil that it lands in. Until the first row has reached that place, it lands
-// beside the row's last cell.
+// Oil becomes part of any oil that it lands in. Until the first row has reached that place, it
+// lands beside the row's last cell.
 fn droplet_for(mix: Dressing, x: grid.Column, y: grid.Row) -> dressing.Content {
   content = mix.contents[min(grid.place(x, y), grid.nth_place(mix.amounts.liquid()) + grid.left)]
   if is_oil(content) { content } else { fresh_droplet(0) }

@@ -10,7 +10,9 @@ pub view Card(jar: JarIndex, reading: Reading, on.order: Order) {
   <section class="jar" class.separated={reading.is_separated()} aria-label="Jar {jar + 1}">
     <h2>
       <span class="verdict">{wording.verdict(reading)}</span>
-      <span class="clock" class.unset={reading.stopwatch.time() is none}>{wording.clock(reading)}</span>
+      <span class="clock" class.unset={reading.stopwatch.time() is none}>
+        {wording.clock(reading)}
+      </span>
     </h2>
     <SizeBar sizes={reading.sizes}/>
     <p class="measures">
