@@ -47,7 +47,7 @@ pub fn toggle_magnifier() {
   (@is_magnifying, @lens_at) = (not @is_magnifying, vec2(0.375, 0.68))
 }
 
-// A move is less than the lens shows, so that none of the cells is skipped.
+// Twelve moves take the lens from one jar to the next.
 pub fn move_lens(way: Vec2) { @lens_at = (@lens_at + way / 48).map(saturate) }
 
 fn is_stray(event: PointerEvent) -> Bool { @drag is some(held) and held.pointer_id != event.id }
