@@ -110,3 +110,29 @@ test "Whisk all gives equally full jars the same strokes, wherever their whisks 
   // They last for a little over six seconds.
   expect 360 < stirred < 390
 }
+
+fn run_until_stopped(edit kitchen: Kitchen, index: JarIndex) {
+  for _ in 0..120 * steps_per_second {
+    kitchen.step(none)
+    if kitchen.jars[index].stopwatch is :stopped(_) { return }
+  }
+
+  panic("it has no final time after two minutes")
+}
+
+// The middle of a dressing of eight spoonfuls.
+fn dip_in(jar: JarIndex) -> Hand { Hand { jar, at: vec2(44, 48) } }
+
+test "a dip after the opening race leaves the race's row as it was" {
+  set_time_limit(5m)
+  var kitchen = Kitchen()
+  for jar in [0, 1, 3] { kitchen.obey(:empty(jar)) }
+  kitchen.obey(:whisk_all)
+  run_until_stopped(edit kitchen, 2)
+  raced = kitchen.results()[0]
+  expect raced.tries == 1 and raced.latest / steps_per_second == 43
+
+  run(edit kitchen, 30, hand: dip_in(2))
+  run(edit kitchen, 10 * steps_per_second)
+  expect kitchen.results()[0] == raced
+}
