@@ -136,3 +136,32 @@ test "a dip after the opening race leaves the race's row as it was" {
   run(edit kitchen, 10 * steps_per_second)
   expect kitchen.results()[0] == raced
 }
+
+type Meddling = whisk | whisk_all | hold(x: u8, y: u8) | rest
+type Meddlings = List<Meddling> where it.size <= 6
+
+// The hand has the last word here, so no routine is ever whole.
+test "no whisking that a hand ends adds to a routine's row" (meddlings: Meddlings, last_x: u8) {
+  set_time_limit(20m)
+  plain = Recipe { oil: 1, vinegar: 1, mustard: 0 }
+  var kitchen = bare_kitchen()
+  kitchen.jars[0] = Jar(plain, 1)
+  kitchen.notebook.record(plain, 600)
+  raced = kitchen.results()[0]
+
+  for meddling in meddlings + [Meddling.hold(last_x, 0)] {
+    if meddling == :whisk { kitchen.obey(:whisk(0)) }
+    if meddling == :whisk_all { kitchen.obey(:whisk_all) }
+    hand: Hand? = if meddling is :hold(x, y) {
+      Hand { jar: 0, at: vec2(F32(x), F32(y)) }
+    } else {
+      none
+    }
+
+    run(edit kitchen, 40, hand: hand)
+  }
+
+  run(edit kitchen, 60)
+  if kitchen.jars[0].stopwatch is :running(_) { run_until_stopped(edit kitchen, 0) }
+  expect kitchen.results()[0] == raced
+}
