@@ -49,7 +49,7 @@ canvas:active { cursor: grabbing; }
 
 .no-gpu { position: absolute; top: 40%; left: 50%; translate: -50%; }
 
-.notebook { width: 38rem; }
+.notebook { width: 45rem; }
 
 @media (max-width: 30rem) {
   main > header { padding-inline: 0.75rem; }

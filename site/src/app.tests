@@ -200,7 +200,8 @@ test "the cards time each recipe, and the plain one separates first" {
 
   expect has_passed == [true, false, false, false]
   tab.click("Notebook")
-  expect tab.texts(css("tbody td, tbody th")) == ["4", "4", "0", clocks[0], clocks[0], "1"]
+  expect tab.texts(css("tbody td, tbody th"))
+    == ["4", "4", "0", "Standard", clocks[0], clocks[0], "1"]
   tab.click("Close")
 
   tab.click("Whisk jar 2")

@@ -14,6 +14,7 @@ import ./rules/dressing { Dressing, first_droplet, vinegar }
 import ./rules/grid
 import ./rules/separation
 import ./rules/stopwatch { Stopwatch }
+import ./rules/whisking { Kind, Whisking }
 import ./whisk { Whisk }
 
 pub const steps_per_second = 60
@@ -23,6 +24,7 @@ const steps_per_census = 6
 const golden_ratio = 0.6180339887
 
 // `agitation` rises to 1 under hard whisking, and takes a few seconds to fall back to 0.
+// `final_kind` is the kind of the stopwatch's final time, while it has one.
 pub type Jar {
   pub readonly recipe: Recipe,
   pub readonly mix: Dressing,
@@ -30,6 +32,8 @@ pub type Jar {
   pub readonly whisk: Whisk = Whisk(),
   pub readonly agitation: F32 = 0,
   pub readonly stopwatch: Stopwatch = :unset,
+  pub readonly whisking: Whisking = Whisking {},
+  pub readonly final_kind: Kind = :custom,
   pub readonly stream: Stream? = none,
   flow: Current = Current(),
   dice: Dice,
@@ -42,6 +46,8 @@ pub type Jar {
   // Only a jar with both liquids is timed, and its clock never runs while it's separated.
   claim @stopwatch == :unset or (@recipe.oil > 0 and @recipe.vinegar > 0)
   claim if @stopwatch is :running(_) { not separation.is_separated(@census.sizes) }
+  // No whisking counts as Standard, or is on its way to that, while any of the recipe is to come.
+  claim @has_its_recipe() or @whisking == Whisking { last: :custom, is_on_course: false }
 
 pub spec fn Jar.has_its_recipe(self) -> Bool { @mix.amounts == @recipe.amounts() }
 
@@ -99,7 +105,10 @@ pub fn Jar.depth(self) -> F32 { depth_of(@mix.amounts) }
 
 fn depth_of(amounts: dressing.Amounts) -> F32 { F32(amounts.liquid()) / grid.columns }
 
-pub fn Jar.start_whisking(edit self) { @whisk = Whisk.for_routine() }
+pub fn Jar.start_whisking(edit self) {
+  @whisk = Whisk.for_routine()
+  @whisking = @whisking.after_call(@mix.amounts == @recipe.amounts())
+}
 
 // A jar with room accepts exactly one spoonful, which is yet to be poured, and gives up its old
 // recipe's time. Any other jar is left just as it was.
@@ -111,7 +120,8 @@ pub spec fn Jar.was_offered(self, ingredient: Ingredient, before: Jar) -> Bool {
 pub fn Jar.add_spoonful(edit self, ingredient: Ingredient) {
   claim @was_offered(ingredient, old self)
 
-  if @recipe.with_more(ingredient) is some(richer) { (@recipe, @stopwatch) = (richer, :unset) }
+  richer = @recipe.with_more(ingredient) else return
+  (@recipe, @stopwatch, @whisking) = (richer, :unset, Whisking {})
 }
 
 // Pours in a little more of whatever the recipe still calls for.
@@ -119,7 +129,7 @@ pub fn Jar.pour(edit self) {
   claim @recipe == old @recipe and (old @mix.amounts).fit_in(@mix.amounts)
   claim @census == old @census and @census_age() == old @census_age()
   claim @mix.amounts.oil <= old @mix.amounts.oil + pouring.rate
-  claim identical(@whisk, old @whisk)
+  claim identical(@whisk, old @whisk) and @whisking == old @whisking
   claim if old @has_its_recipe() { identical(self, old self) } else { @stopwatch == :unset }
 
   wanted = @recipe.amounts()
@@ -146,6 +156,12 @@ pub spec fn Jar.was_timed_from(self, before: Stopwatch) -> Bool {
   @stopwatch == before.after_step(@is_whisked(), separation.is_separated(@census.sizes))
 }
 
+// A new final time takes its kind from the last whisking, and keeps it for as long as it stands.
+pub spec fn Jar.has_kind_from(self, before: Jar) -> Bool {
+  if @stopwatch.final_time() is none { return true }
+  @final_kind == if before.stopwatch is :running(_) { @whisking.last } else { before.final_kind }
+}
+
 // `hand` is where the cook is holding the whisk, if they are.
 pub fn Jar.step(edit self, hand: Vec2?) {
   // Neither whisking nor resting changes how much there is of anything.
@@ -163,6 +179,9 @@ pub fn Jar.step(edit self, hand: Vec2?) {
   }
 
   claim @was_timed_from(old @stopwatch)
+  claim @has_kind_from(old self)
+  claim @whisking
+    == (old @whisking).after_step(hand is not none, @is_whisked(), @whisk.is_done(@depth()))
 
   // The strokes depend on nothing in the dressing but its depth.
   claim identical(@whisk, (old @whisk).after_step(hand, @depth()))
@@ -170,6 +189,7 @@ pub fn Jar.step(edit self, hand: Vec2?) {
   @age += 1
   @beat(hand)
   is_whisked = @is_whisked()
+  @whisking = @whisking.after_step(hand is not none, is_whisked, @whisk.is_done(@depth()))
   @flow.step(@mix)
   streamlines.carry(edit @mix, @flow, F32((F64(@age) * golden_ratio).floor_mod(1)))
   tearing.tear(edit @mix, @census, @flow, edit @dice)
@@ -183,6 +203,7 @@ pub fn Jar.step(edit self, hand: Vec2?) {
   }
 
   if @recipe.oil > 0 and @recipe.vinegar > 0 {
+    if @stopwatch is :running(_) { @final_kind = @whisking.last }
     @stopwatch = @stopwatch.after_step(is_whisked, @census.is_separated())
   }
 }

@@ -71,9 +71,18 @@ export fn Kitchen.obey(edit self, order: Order) {
     if order == :whisk_all or order == :whisk(index) { identical(jar.whisk, Whisk.for_routine()) }
   }
 
-  // A time stands until the whisk reaches the dressing.
+  // A routine is only on course for a Standard time if the whole recipe is in the jar at its call.
+  claim every index, jar in @jars {
+    if order == :whisk_all or order == :whisk(index) {
+      jar.whisking == (old @jars[index].whisking).after_call(jar.has_its_recipe())
+    }
+  }
+
+  // A time and its kind stand until the whisk reaches the dressing.
   claim if order is :whisk_all | :whisk(_) {
-    every index, before in old @jars { @jars[index].stopwatch == before.stopwatch }
+    every index, before in old @jars {
+      @jars[index].stopwatch == before.stopwatch and @jars[index].final_kind == before.final_kind
+    }
   }
 
   // Only emptying a jar changes its census, or when its next one is due.
@@ -97,7 +106,7 @@ export fn Kitchen.obey(edit self, order: Order) {
 // The time that a jar's clock has just stopped at, if it has.
 spec fn ended_trial(before: Jar, after: Jar) -> [Trial] {
   if before.stopwatch is not :stopped(_) and after.stopwatch is :stopped(time) {
-    [Trial { recipe: before.recipe, time }]
+    [Trial { recipe: before.recipe, kind: after.final_kind, time }]
   } else {
     []
   }
@@ -133,7 +142,29 @@ export fn Kitchen.step(edit self, hand: Hand?) {
     }
   }
 
-  // The notebook gets each final time once, under the recipe that was timed, and nothing else.
+  claim every index, before in old @jars { @jars[index].has_kind_from(before) }
+
+  // A jar's whisking goes by its own whisk and the hand that's in it. The automatic round counts as
+  // any other call of the routine does.
+  claim every index, before in old @jars {
+    jar = @jars[index]
+    called = before.whisking.after_call(before.has_its_recipe())
+    start = if old @idle_steps >= patience { called } else { before.whisking }
+    is_held = hand is some(held) and held.jar == index
+    jar.whisking == start.after_step(is_held, jar.is_whisked(), jar.whisk.is_done(jar.depth()))
+  }
+
+  // Nothing that stirs a dressing leaves it Standard, until a routine has made its last stroke with
+  // no hand on the whisk.
+  claim every index, jar in @jars {
+    if jar.whisking.last == :standard {
+      not jar.is_whisked()
+        and (old @jars[index].whisking.last == :standard
+          or (jar.whisk.routine_left == 0 and not (hand is some(held) and held.jar == index)))
+    }
+  }
+
+  // The notebook gets each final time once, under its own recipe and kind, and nothing else.
   claim @notebook.trials
     == old @notebook.trials
       + range_list(0, jar_count).flat_map(k => ended_trial(old @jars[k], @jars[k]))
@@ -156,7 +187,9 @@ export fn Kitchen.step(edit self, hand: Hand?) {
     jar.pour()
     was_running = jar.stopwatch is :running(_)
     jar.step(if hand is some(held) and held.jar == index { held.at } else { none })
-    if was_running and jar.stopwatch is :stopped(time) { @notebook.record(jar.recipe, time) }
+    if was_running and jar.stopwatch is :stopped(time) {
+      @notebook.record(jar.recipe, jar.final_kind, time)
+    }
   }
 
   is_busy =

@@ -81,7 +81,8 @@ test "the notebook has both times of a dead heat, and none from a jar that was d
 
   time = final_time(kitchen, 0)
   expect final_time(kitchen, 3) == time
-  expect kitchen.results() == [Entry { recipe: plain, tries: 2, latest: time, longest: time }]
+  expect kitchen.results()
+    == [Entry { recipe: plain, kind: :standard, tries: 2, latest: time, longest: time }]
 }
 
 test "Whisk all gives equally full jars the same strokes, wherever their whisks were" {
@@ -135,6 +136,7 @@ test "a dip after the opening race leaves the race's row as it was" {
   run(edit kitchen, 30, hand: dip_in(2))
   run(edit kitchen, 10 * steps_per_second)
   expect kitchen.results()[0] == raced
+  expect kitchen.results().map(entry => entry.kind) == [:standard, :custom]
 }
 
 type Meddling = whisk | whisk_all | hold(x: u8, y: u8) | rest
@@ -146,7 +148,7 @@ test "no whisking that a hand ends adds to a routine's row" (meddlings: Meddling
   plain = Recipe { oil: 1, vinegar: 1, mustard: 0 }
   var kitchen = bare_kitchen()
   kitchen.jars[0] = Jar(plain, 1)
-  kitchen.notebook.record(plain, 600)
+  kitchen.notebook.record(plain, :standard, 600)
   raced = kitchen.results()[0]
 
   for meddling in meddlings + [Meddling.hold(last_x, 0)] {

@@ -58,6 +58,6 @@ test "the opening race is finished in the order of the jars' mustard" {
   kitchen.obey(:whisk_all)
   for _ in 0..65 * steps_per_second { kitchen.step(none) }
   expect kitchen.results().map(entry => entry.recipe) == recipes[..3]
-  expect kitchen.results().all(entry => entry.tries == 1)
+  expect kitchen.results().all(entry => entry.tries == 1 and entry.kind == :standard)
   expect kitchen.readings()[3].stopwatch is :running(_)
 }

@@ -20,7 +20,7 @@ pub type Whisk {
   pub readonly at: Vec2 = hook,
   pub readonly velocity: Vec2 = Vec2.zero(),
   pub readonly twirl: F32 = 0,
-  routine_left: Size = 0,
+  pub readonly routine_left: Size = 0,
 }
 
 pub fn Whisk.new() -> Whisk { Whisk {} }
@@ -36,6 +36,9 @@ fn routine_at(step: Int, depth: F32) -> Vec2 {
 
 // Follows the hand that holds it, or else its routine, or else goes back to its hook.
 pub fn Whisk.step(edit self, hand: Vec2?, depth: F32) {
+  // Left alone, it skips none of the routine's strokes.
+  claim if hand is none { @routine_left == max(old @routine_left - 1, 0) }
+
   if hand is not none { @routine_left = 0 }
   goal = if hand is some(held) {
     inside_jar(held)
@@ -79,6 +82,9 @@ pub fn Whisk.stir(self, depth: F32) -> Stir? {
     spin: 0.25 * @effort() * sin(@twirl / 6),
   }
 }
+
+// A routine isn't over until the whisk has been drawn out, since that stirs the liquid too.
+pub fn Whisk.is_done(self, depth: F32) -> Bool { @routine_left == 0 and @stir(depth) is none }
 
 // Whether it's moving through a liquid of this depth.
 pub fn Whisk.is_beating(self, depth: F32) -> Bool {

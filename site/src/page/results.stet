@@ -4,14 +4,24 @@ import extra/data_table { column }
 import widgets/dialog
 import ./wording { minutes_and_seconds }
 import ../notebook { Entry }
+import ../recipe { Recipe }
 
-data Row { oil: Int, vinegar: Int, mustard: Int, tries: Int, latest: Int, longest: Int }
+data Row {
+  oil: Int,
+  vinegar: Int,
+  mustard: Int,
+  whisking: Text,
+  tries: Int,
+  latest: Int,
+  longest: Int,
+}
 
 Row is fields.Fields
 
 fn Row.of(entry: Entry) -> Row {
-  Entry { recipe, tries, latest, longest } = entry
-  Row { oil: recipe.oil, vinegar: recipe.vinegar, mustard: recipe.mustard, tries, latest, longest }
+  Entry { recipe, kind, tries, latest, longest } = entry
+  Recipe { oil, vinegar, mustard } = recipe
+  Row { oil, vinegar, mustard, whisking: kind.label, tries, latest, longest }
 }
 
 pub view Results(entries: [Entry], on.close) {
@@ -19,13 +29,14 @@ pub view Results(entries: [Entry], on.close) {
     column("oil", "Oil", width: 64, numeric: true),
     column("vinegar", "Vinegar", width: 100, numeric: true),
     column("mustard", "Mustard", width: 100, numeric: true),
+    column("whisking", "Whisking", width: 144),
     column("longest", "Longest", width: 100, numeric: true),
     column("latest", "Latest", width: 88, numeric: true),
     column("tries", "Tries", width: 72, numeric: true),
   ]
   live times = data_table.table(
     entries.map(Row.of),
-    row => "{row.oil} {row.vinegar} {row.mustard}",
+    row => "{row.oil} {row.vinegar} {row.mustard} {row.whisking}",
     @columns,
     default_sort: "-longest",
     is_paged: false,
@@ -33,6 +44,10 @@ pub view Results(entries: [Entry], on.close) {
 
   <dialog.Dialog class="notebook" aria-label="Notebook" on.close={on.close()}>
     <h2>"How long each recipe stayed blended"</h2>
+    <p class="muted">
+      "Standard means that the last whisking was the routine (from Whisk, Whisk all or an automatic "
+      "round), begun on the whole recipe and run to its end with nothing added and nobody taking hold."
+    </p>
     <data_table.Table
       table={@times}
       label="Recipes"
