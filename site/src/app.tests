@@ -184,6 +184,7 @@ test "the cards time each recipe, and the plain one separates first" {
 
   // The whisks come out after six and a half seconds.
   wait(25s)
+  expect marked_jars(tab) == []
   expect tab.texts(css(".verdict")) == ["Separated after", "Blended", "Blended", "Blended"]
   clocks = tab.texts(css(".clock"))
   expect "0:03" < clocks[0] < "0:18" and clocks[1..] == ["0:18", "0:18", "0:18"]
@@ -209,10 +210,57 @@ test "the cards time each recipe, and the plain one separates first" {
   expect tab.texts(css(".clock")) == [clocks[0], "0:00", "0:19", "0:19"]
 
   whisk_by_hand(tab, 0)
-  expect tab.texts(css(".verdict"))[0] == "Blended"
+  expect tab.texts(css(".verdict"))[0] == "Blended" and marked_jars(tab) == [1]
   tab.click("Whisk all")
   wait(1s)
-  expect tab.texts(css(".clock")) == List.filled(4, "0:00")
+  expect tab.texts(css(".clock")) == List.filled(4, "0:00") and marked_jars(tab) == []
+}
+
+// The numbers of the jars whose cards say "custom".
+fn marked_jars(tab: BrowserTab) -> List<Int> {
+  [1, 2, 3, 4].filter(jar => tab.has_text(css(".jar:nth-of-type({jar})"), "custom"))
+}
+
+// Returns the first jar's final time.
+fn wait_until_separated(tab: BrowserTab) -> Text {
+  for _ in 0..120 {
+    wait(250ms)
+    if tab.texts(css(".verdict"))[0] == "Separated after" { return tab.texts(css(".clock"))[0] }
+  }
+
+  panic("it has no final time after half a minute")
+}
+
+fn notebook_rows(tab: BrowserTab) -> List<Text> {
+  tab.click("Notebook")
+  headings = tab.texts(css("thead th"))
+  expect headings == ["Oil", "Vinegar", "Mustard", "Whisking", "Longest", "Latest", "Tries"]
+  expect tab.has_text(css(".notebook"), "Standard means")
+  expect not tab.overflows_horizontally(css("td", text: "Standard"))
+  rows = tab.texts(css("tbody td, tbody th")).chunks(7).map(cells => cells.join(" "))
+  tab.click("Close")
+  rows.sorted()
+}
+
+test "a time by hand is marked on its card, and has its own row in the notebook" {
+  set_time_limit(30m)
+  tab = open_kitchen()
+  for jar in 1..4 { tab.click("Empty jar {jar + 1}") }
+  first = wait_until_separated(tab)
+  standard = "4 4 0 Standard {first} {first} 1"
+  expect marked_jars(tab) == [] and notebook_rows(tab) == [standard]
+
+  whisk_by_hand(tab, 0)
+  by_hand = wait_until_separated(tab)
+  custom = "4 4 0 Custom {by_hand} {by_hand} 1"
+  expect marked_jars(tab) == [1] and notebook_rows(tab) == [custom, standard]
+
+  tab.click("Whisk jar 1")
+  wait(3s)
+  expect marked_jars(tab) == []
+  second = wait_until_separated(tab)
+  expect marked_jars(tab) == []
+  expect notebook_rows(tab) == [custom, "4 4 0 Standard {max(first, second)} {second} 2"]
 }
 
 fn whisk_by_hand(tab: BrowserTab, jar: Int) {
@@ -397,6 +445,24 @@ test "a finger whisks a jar without scrolling the counter, and its clock starts 
   tab.finger_up()
   wait(1500ms)
   expect tab.texts(css(".clock"))[0] == "0:01"
+}
+
+test "on a phone, the mark is large and in view, and moves no button" {
+  set_time_limit(20m)
+  tab = open_on_phone(1)
+  wait(3s)
+  buttons = tab.bounding_boxes(css(".jar button"))
+  expect marked_jars(tab) == []
+
+  touch_in(tab, 0, 44, 48)
+  wait(200ms)
+  tab.finger_up()
+  wait(200ms)
+  expect marked_jars(tab) == [1] and tab.bounding_boxes(css(".jar button")) == buttons
+
+  (mark, clock) = (tab.bounding_box(css(".custom")), tab.bounding_boxes(css(".clock"))[0])
+  expect mark.height >= 16 and mark.width >= 50 and 0 <= mark.x < 390 - mark.width
+  expect clock.y - 4 <= mark.y + mark.height <= clock.y
 }
 
 test "a second finger doesn't disturb a drag, and an interrupted touch lets go of the whisk" {

@@ -56,7 +56,11 @@ test "the opening race is finished in the order of the jars' mustard" {
   expect kitchen.readings().map(reading => reading.recipe) == recipes
 
   kitchen.obey(:whisk_all)
-  for _ in 0..65 * steps_per_second { kitchen.step(none) }
+  for _ in 0..65 * steps_per_second {
+    kitchen.step(none)
+    expect not kitchen.readings().any(reading => reading.is_custom)
+  }
+
   expect kitchen.results().map(entry => entry.recipe) == recipes[..3]
   expect kitchen.results().all(entry => entry.tries == 1 and entry.kind == :standard)
   expect kitchen.readings()[3].stopwatch is :running(_)

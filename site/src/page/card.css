@@ -14,10 +14,21 @@ h2, .measures {
   white-space: nowrap;
 }
 
-h2 { height: 2rem; align-items: center; font-size: 1.05rem; font-weight: 400; color: var(--oil); }
+h2 { position: relative; height: 2rem; align-items: center; font-size: 1.05rem; font-weight: 400; color: var(--oil); }
 .separated h2 { color: var(--pooled); }
 .clock { font: 300 1.75rem/1.1 var(--font-sans); font-variant-numeric: tabular-nums; }
 .clock.unset, .measures { font-size: 0.75rem; color: var(--muted-foreground); }
+
+/* A narrow card has no room beside its clock, so this sits above it, where it moves nothing. */
+.custom {
+  position: absolute;
+  inset: auto 0 100% auto;
+  padding: 0 0.5em;
+  border-radius: 1rem;
+  font: 600 0.875rem/1.3 var(--font-sans);
+  color: #1f130d;
+  background: var(--mustard);
+}
 
 .sizes { position: relative; display: flex; height: 0.7rem; border-radius: 1rem; background: #4d1020; }
 .droplet { flex: none; border-radius: 1rem; background: var(--oil); box-shadow: inset -1px 0 #4d1020; }

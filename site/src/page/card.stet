@@ -13,6 +13,7 @@ pub view Card(jar: JarIndex, reading: Reading, on.order: Order) {
       <span class="clock" class.unset={reading.stopwatch.time() is none}>
         {wording.clock(reading)}
       </span>
+      if reading.is_custom { <span class="custom">"custom"</span> }
     </h2>
     <SizeBar sizes={reading.sizes}/>
     <p class="measures">

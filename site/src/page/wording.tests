@@ -5,6 +5,7 @@ fn heading(vinegar: Spoons, sizes: [u16], watch: Stopwatch) -> Text {
   shown = Reading {
     recipe: Recipe { oil: 1, vinegar, mustard: 0 },
     stopwatch: watch,
+    is_custom: false,
     sizes,
     coverage: 0,
   }
