@@ -1,0 +1,197 @@
+// Which times are Standard and which are Custom, as the cards and the notebook give them.
+import shading { vec2 }
+import ./jar { steps_per_second }
+import ./kitchen { Hand, JarIndex, Kitchen, jar_count }
+import ./notebook { Entry }
+import ./rules/whisking { Kind }
+
+// A fresh page's kitchen. The jars that a test doesn't use are emptied, to make it quicker.
+fn opening_race(used: [Int]) -> Kitchen {
+  var kitchen = Kitchen()
+  kitchen.obey(:whisk_all)
+  for jar in 0..jar_count {
+    if not used.has(jar) { kitchen.obey(:empty(jar)) }
+  }
+
+  kitchen
+}
+
+fn run(edit kitchen: Kitchen, steps: Int, hand: Hand? = none) {
+  for _ in 0..steps { kitchen.step(hand) }
+}
+
+fn in_dressing(jar: JarIndex) -> Hand { Hand { jar, at: vec2(44, 48) } }
+
+fn in_neck(jar: JarIndex) -> Hand { Hand { jar, at: vec2(44, 138) } }
+
+fn clock(kitchen: Kitchen, jar: JarIndex) -> Int? { kitchen.readings()[jar].stopwatch.time() }
+
+fn is_marked(kitchen: Kitchen, jar: JarIndex) -> Bool { kitchen.readings()[jar].is_custom }
+
+fn run_until_clock_shows(edit kitchen: Kitchen, jar: JarIndex, seconds: Int) {
+  for _ in 0..60 * steps_per_second {
+    if clock(kitchen, jar) == seconds * steps_per_second { return }
+    kitchen.step(none)
+  }
+
+  panic("the clock never showed that")
+}
+
+fn rows_of(kitchen: Kitchen, jar: JarIndex) -> List<Entry> {
+  kitchen.results().filter(entry => entry.recipe == kitchen.readings()[jar].recipe)
+}
+
+// The card gives this kind at each step that it shows a time. Once the clock stops, the recipe's
+// only row has that kind and that time.
+fn expect_first_time(edit kitchen: Kitchen, jar: JarIndex, kind: Kind) {
+  for _ in 0..200 * steps_per_second {
+    reading = kitchen.readings()[jar]
+    expect reading.is_custom == (kind == :custom and reading.stopwatch.time() is not none)
+    if reading.stopwatch is :stopped(time) {
+      row = Entry { recipe: reading.recipe, kind, tries: 1, latest: time, longest: time }
+      expect rows_of(kitchen, jar) == [row]
+      return
+    }
+
+    kitchen.step(none)
+  }
+
+  panic("it has no final time after 200 seconds")
+}
+
+test "a dip makes its own jar's clock Custom, and no other" {
+  set_time_limit(5m)
+  var kitchen = opening_race([2, 3])
+  run_until_clock_shows(edit kitchen, 2, 10)
+  run(edit kitchen, 12, hand: in_dressing(2))
+  run(edit kitchen, 6)
+  expect clock(kitchen, 2) is some(0..=6) and clock(kitchen, 3) == 618
+  expect not is_marked(kitchen, 3)
+  expect_first_time(edit kitchen, 2, :custom)
+}
+
+test "a routine is only Standard if the last spoonful has landed before it's called" {
+  set_time_limit(10m)
+  (delay, kind) = each((0, Kind.custom), (2 * steps_per_second, Kind.standard))
+  var kitchen = opening_race([2])
+  kitchen.obey(:add(2, :mustard))
+  run(edit kitchen, delay)
+  kitchen.obey(:whisk(2))
+  expect_first_time(edit kitchen, 2, kind)
+  expect kitchen.results()[0].recipe.mustard == 3
+}
+
+test "a spoonful that's added during a routine makes it Custom, unless it's refused" {
+  set_time_limit(5m)
+  var kitchen = opening_race([0])
+  kitchen.obey(:add(0, :oil))
+  run(edit kitchen, 2 * steps_per_second)
+
+  (is_full, kind) = each((false, Kind.custom), (true, Kind.standard))
+  if is_full { kitchen.obey(:add(0, :oil)) }
+  run(edit kitchen, 2 * steps_per_second)
+  kitchen.obey(:whisk(0))
+  run(edit kitchen, 60)
+  kitchen.obey(:add(0, :oil))
+  expect_first_time(edit kitchen, 0, kind)
+}
+
+test "taking hold spoils a routine, but starting it again doesn't" {
+  set_time_limit(5m)
+  var kitchen = opening_race([0, 1])
+  run(edit kitchen, 3 * steps_per_second)
+  kitchen.obey(:whisk(1))
+  run(edit kitchen, 1, hand: in_dressing(0))
+  expect not is_marked(kitchen, 1)
+  expect_first_time(edit kitchen, 0, :custom)
+  expect_first_time(edit kitchen, 1, :standard)
+}
+
+test "a routine isn't over until its whisk has left the dressing" {
+  set_time_limit(5m)
+  (step, kind) = each((381, Kind.custom), (400, Kind.standard))
+  var kitchen = opening_race([0])
+  run(edit kitchen, step)
+  run(edit kitchen, 1, hand: in_neck(0))
+  expect_first_time(edit kitchen, 0, kind)
+}
+
+test "a press in the neck leaves a Standard clock alone, even if it cancels a new routine" {
+  set_time_limit(5m)
+  var kitchen = opening_race([2])
+  run_until_clock_shows(edit kitchen, 2, 10)
+  if each(false, true) { kitchen.obey(:whisk(2)) }
+  run(edit kitchen, 30, hand: in_neck(2))
+  expect clock(kitchen, 2) == 630
+  expect_first_time(edit kitchen, 2, :standard)
+}
+
+test "a routine that's cut short by another stays Custom, if that one never reaches the dressing" {
+  set_time_limit(5m)
+  var kitchen = opening_race([0])
+  run(edit kitchen, 3 * steps_per_second)
+  kitchen.obey(:whisk(0))
+  run(edit kitchen, 30, hand: in_neck(0))
+  expect_first_time(edit kitchen, 0, :custom)
+}
+
+test "a stir that's too light to blend a jar leaves its time Standard" {
+  set_time_limit(5m)
+  var kitchen = opening_race([0])
+  expect_first_time(edit kitchen, 0, :standard)
+  (time, rows) = (clock(kitchen, 0), kitchen.results())
+  run(edit kitchen, 10 * steps_per_second)
+
+  run(edit kitchen, 20, hand: Hand { jar: 0, at: vec2(44, 105) })
+  run(edit kitchen, 5 * steps_per_second)
+  expect kitchen.readings()[0].stopwatch is :stirred(_)
+  expect clock(kitchen, 0) == time and not is_marked(kitchen, 0) and kitchen.results() == rows
+}
+
+test "a Custom final time keeps its mark until a routine replaces it" {
+  set_time_limit(5m)
+  var kitchen = opening_race([0])
+  run(edit kitchen, 3 * steps_per_second)
+  run(edit kitchen, 1, hand: in_dressing(0))
+  expect_first_time(edit kitchen, 0, :custom)
+
+  time = clock(kitchen, 0)
+  kitchen.obey(:whisk(0))
+  for _ in 0..8 * steps_per_second {
+    kitchen.step(none)
+    expect is_marked(kitchen, 0) == (kitchen.readings()[0].stopwatch.final_time() == time)
+  }
+
+  expect not is_marked(kitchen, 0)
+}
+
+test "a Custom clock that stops before a new routine arrives is written down as Custom" {
+  set_time_limit(5m)
+
+  // The first of these twins shows when the second will separate.
+  var scout = opening_race([0]), kitchen = opening_race([0])
+  run(edit scout, 3 * steps_per_second)
+  run(edit scout, 1, hand: in_dressing(0))
+  expect_first_time(edit scout, 0, :custom)
+
+  run(edit kitchen, 3 * steps_per_second)
+  run(edit kitchen, 1, hand: in_dressing(0))
+  run(edit kitchen, scout.steps_taken() - kitchen.steps_taken() - 2)
+  kitchen.obey(:whisk(0))
+  run(edit kitchen, 2)
+  expect kitchen.results() == scout.results() and is_marked(kitchen, 0)
+}
+
+test "Whisk all gives a Standard time at any depth" {
+  set_time_limit(5m)
+  spoons = each(1..=5)
+  var kitchen = opening_race([])
+  for _ in 0..spoons {
+    kitchen.obey(:add(0, :vinegar))
+    kitchen.obey(:add(0, :oil))
+  }
+
+  run(edit kitchen, 3 * spoons * steps_per_second)
+  kitchen.obey(:whisk_all)
+  expect_first_time(edit kitchen, 0, :standard)
+}
