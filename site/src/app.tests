@@ -263,6 +263,28 @@ test "a time by hand is marked on its card, and has its own row in the notebook"
   expect notebook_rows(tab) == [custom, "4 4 0 Standard {max(first, second)} {second} 2"]
 }
 
+test "no round starts while the magnifier or the notebook is in use, or for 25 seconds after" {
+  set_time_limit(30m)
+  (start, stop) = each(("Magnify", "Magnify"), ("Notebook", "Close"))
+  tab = open_kitchen()
+  tab.set_frame_rate(30)
+  for jar in 1..4 { tab.click("Empty jar {jar + 1}") }
+  time = wait_until_separated(tab)
+  wait(10s)
+
+  tab.click(start)
+  for _ in 0..60 {
+    wait(1s)
+    expect tab.texts(css(".clock"))[0] == time
+  }
+
+  tab.click(stop)
+  wait(24s)
+  expect tab.texts(css(".clock"))[0] == time
+  wait(2s)
+  expect tab.texts(css(".clock"))[0] == "0:00"
+}
+
 fn whisk_by_hand(tab: BrowserTab, jar: Int) {
   point_in(tab, jar, 44, 60)
   tab.pointer_down()
