@@ -112,7 +112,19 @@ spec fn ended_trial(before: Jar, after: Jar) -> [Trial] {
   }
 }
 
-export fn Kitchen.step(edit self, hand: Hand?) {
+// `is_studied` says that the cook is looking at the results, with the magnifier or the notebook.
+export fn Kitchen.step(edit self, hand: Hand?, is_studied: Bool = false) {
+  spec is_round_due = not is_studied and old @idle_steps >= 25 * 60
+
+  // No routine begins while the cook is studying, and the wait for a round then starts afresh.
+  claim if is_studied {
+    every index, jar in @jars {
+      jar.whisk.routine_left <= old @jars[index].whisk.routine_left
+    }
+  }
+
+  claim @idle_steps <= if is_studied { 0 } else { max(old @idle_steps + 1, 0) }
+
   // Once a jar has its recipe, it keeps exactly that, wherever the hand goes.
   claim every index, before in old @jars {
     if before.mix.amounts == before.recipe.amounts() {
@@ -149,7 +161,7 @@ export fn Kitchen.step(edit self, hand: Hand?) {
   claim every index, before in old @jars {
     jar = @jars[index]
     called = before.whisking.after_call(before.has_its_recipe())
-    start = if old @idle_steps >= patience { called } else { before.whisking }
+    start = if is_round_due { called } else { before.whisking }
     is_held = hand is some(held) and held.jar == index
     jar.whisking == start.after_step(is_held, jar.is_whisked(), jar.whisk.is_done(jar.depth()))
   }
@@ -172,7 +184,7 @@ export fn Kitchen.step(edit self, hand: Hand?) {
   // A whisk feels only the hand that's in its own jar, and the depth there. So whisks that start
   // alike in equally full jars make the same strokes, unless the cook takes hold of one.
   claim every index, jar in @jars {
-    start = if old @idle_steps >= patience { Whisk.for_routine() } else { old @jars[index].whisk }
+    start = if is_round_due { Whisk.for_routine() } else { old @jars[index].whisk }
     grip: Vec2? = if hand is some(held) and held.jar == index { held.at } else { none }
     identical(jar.whisk, start.after_step(grip, jar.depth()))
   }
