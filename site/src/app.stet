@@ -11,8 +11,6 @@ import ./page/session
 
 const config = site.Config { wasm: ["site/src/kitchen"] }
 
-var is_notebook_open = false
-
 const lens_moves = [
   Command { id: vec2(-1, 0), label: "Move the magnifier left", keys: "left" },
   Command { id: vec2(1, 0), label: "Move the magnifier right", keys: "right" },
@@ -39,8 +37,8 @@ view Page() {
       }
     </div>
     if session.has_gpu == false { <p class="alert no-gpu">"This page needs WebGPU."</p> }
-    if @is_notebook_open {
-      <Results entries={session.results} on.close={@is_notebook_open = false}/>
+    if session.is_notebook_open {
+      <Results entries={session.results} on.close={session.close_notebook()}/>
     }
     <tooltips.Tooltips/>
   </main>
@@ -57,7 +55,7 @@ view TopBar() {
       }
     </hgroup>
     <div class="row">
-      <button class="ghost" on.click={@is_notebook_open = true}>
+      <button class="ghost" on.click={session.open_notebook()}>
         <Icon name={icons.notebook_pen}/><span>"Notebook"</span>
       </button>
       <button

@@ -263,11 +263,24 @@ test "a time by hand is marked on its card, and has its own row in the notebook"
   expect notebook_rows(tab) == [custom, "4 4 0 Standard {max(first, second)} {second} 2"]
 }
 
+fn droplet_count(tab: BrowserTab) -> Int {
+  tab.texts(css(".droplets"))[0].cut(' ').0.to_int() else panic("the card has no count")
+}
+
+// A whisk soon tears the oil, but the old time stands for over a second, until it has blended.
+fn expect_round_in_25_seconds(tab: BrowserTab, time: Str) {
+  wait(24s)
+  expect droplet_count(tab) < 5 and tab.texts(css(".clock"))[0] == time
+  wait(2s)
+  expect droplet_count(tab) > 20
+  wait(1s)
+  expect tab.texts(css(".clock"))[0] == "0:00"
+}
+
 test "no round starts while the magnifier or the notebook is in use, or for 25 seconds after" {
   set_time_limit(30m)
   (start, stop) = each(("Magnify", "Magnify"), ("Notebook", "Close"))
   tab = open_kitchen()
-  tab.set_frame_rate(30)
   for jar in 1..4 { tab.click("Empty jar {jar + 1}") }
   time = wait_until_separated(tab)
   wait(10s)
@@ -279,10 +292,21 @@ test "no round starts while the magnifier or the notebook is in use, or for 25 s
   }
 
   tab.click(stop)
-  wait(24s)
-  expect tab.texts(css(".clock"))[0] == time
-  wait(2s)
-  expect tab.texts(css(".clock"))[0] == "0:00"
+  expect_round_in_25_seconds(tab, time)
+}
+
+test "a look during a pause starts the 25 seconds afresh too" {
+  set_time_limit(30m)
+  buttons = each(["Magnify", "Magnify"], ["Notebook", "Close"])
+  tab = open_kitchen()
+  for jar in 1..4 { tab.click("Empty jar {jar + 1}") }
+  time = wait_until_separated(tab)
+  wait(5s)
+
+  tab.click("Pause")
+  for button in buttons { tab.click(button) }
+  tab.click("Pause")
+  expect_round_in_25_seconds(tab, time)
 }
 
 fn whisk_by_hand(tab: BrowserTab, jar: Int) {

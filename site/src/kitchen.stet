@@ -92,6 +92,7 @@ export fn Kitchen.obey(edit self, order: Order) {
   }
 
   claim @notebook.trials == old @notebook.trials
+  claim @idle_steps == 0
 
   @idle_steps = 0
   match order {
@@ -189,7 +190,7 @@ export fn Kitchen.step(edit self, hand: Hand?, is_studied: Bool = false) {
     identical(jar.whisk, start.after_step(grip, jar.depth()))
   }
 
-  if @idle_steps >= patience { @obey(:whisk_all) }
+  if @idle_steps >= patience and not is_studied { @obey(:whisk_all) }
   @age += 1
   for index, edit jar in @jars {
     invariant @notebook.trials
@@ -206,7 +207,7 @@ export fn Kitchen.step(edit self, hand: Hand?, is_studied: Bool = false) {
 
   is_busy =
     hand is not none or @jars.any(jar => jar.stopwatch is :running(_) or jar.stream is not none)
-  @idle_steps = if is_busy { 0 } else { @idle_steps + 1 }
+  @idle_steps = if is_busy or is_studied { 0 } else { @idle_steps + 1 }
 }
 
 export fn Kitchen.steps_taken(self) -> Int { @age }

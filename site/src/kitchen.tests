@@ -61,6 +61,38 @@ test "the whisks come back to an idle kitchen, but not while a jar is being time
   expect kitchen.jars[0].stopwatch == :running(time + 60)
 }
 
+test "studying holds off a round that's due, and the next is Standard and 25 seconds later" {
+  set_time_limit(5m)
+  var kitchen = bare_kitchen()
+  kitchen.jars[0] = Jar(Recipe { oil: 1, vinegar: 1, mustard: 0 }, 1)
+  kitchen.idle_steps = patience
+  kitchen.step(none, is_studied: true)
+  run(edit kitchen, 25 * steps_per_second)
+  expect kitchen.jars.all(jar => jar.whisk.routine_left == 0) and kitchen.results() == []
+
+  kitchen.step(none)
+  expect kitchen.jars.all(jar => jar.whisk.routine_left > 0)
+  run_until_stopped(edit kitchen, 0)
+  expect kitchen.results().map(entry => entry.kind) == [:standard]
+}
+
+test "studying changes nothing in pouring, a routine or a clock" {
+  set_time_limit(5m)
+  var studied = bare_kitchen(), ignored = bare_kitchen()
+  for order in [Order.add(0, :vinegar), :add(0, :oil), :whisk(0)] {
+    studied.obey(order)
+    ignored.obey(order)
+  }
+
+  for _ in 0..20 * steps_per_second {
+    studied.step(none, is_studied: true)
+    ignored.step(none)
+    expect studied.readings() == ignored.readings()
+  }
+
+  expect studied.results().size == 1 and studied.results() == ignored.results()
+}
+
 fn final_time(kitchen: Kitchen, index: JarIndex) -> Int {
   :stopped(time) = kitchen.jars[index].stopwatch else panic("the clock hasn't stopped")
   time

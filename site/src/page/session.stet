@@ -19,6 +19,10 @@ pub var readings: List<Reading> = []
 pub var results: List<Entry> = []
 pub var is_paused = false
 pub var is_magnifying = false
+pub var is_notebook_open = false
+
+// Whether either of those has been in use since the last step, as it may have been during a pause.
+var was_studied = false
 
 var screen: HTMLCanvasElement? = none
 var orders: List<Order> = [:whisk_all]
@@ -45,7 +49,12 @@ pub fn toggle_pause() { @is_paused = not @is_paused }
 // The magnifier starts over the second jar's dressing.
 pub fn toggle_magnifier() {
   (@is_magnifying, @lens_at) = (not @is_magnifying, vec2(0.375, 0.68))
+  @was_studied = true
 }
+
+pub fn open_notebook() { (@is_notebook_open, @was_studied) = (true, true) }
+
+pub fn close_notebook() { @is_notebook_open = false }
 
 // Twelve moves take the lens from one jar to the next.
 pub fn move_lens(way: Vec2) { @lens_at = (@lens_at + way / 48).map(saturate) }
@@ -122,5 +131,7 @@ task play {
 
 fn advance(edit kitchen: Kitchen, stage: Stage) {
   while not @orders.is_empty() { kitchen.obey(@orders.remove(0)) }
-  kitchen.step(if @drag is some(held) { stage.hand_at(held.at, held.jar) } else { none })
+  hand = @drag.map(held => stage.hand_at(held.at, held.jar))
+  kitchen.step(hand, is_studied: @was_studied)
+  @was_studied = @is_magnifying or @is_notebook_open
 }
