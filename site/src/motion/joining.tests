@@ -42,3 +42,26 @@ test "a coat of mustard holds droplets apart" {
 
   expect sizes_after(edit mix, 60) == [100, 100]
 }
+
+fn tries_to_join(take mix: Dressing, seed: u32) -> Int {
+  var dice = Dice(seed)
+  for tries in 0..1000 {
+    census = Census.of(edit mix)
+    expect census.total_coverage() == 0.0
+    if census.sizes == [200] { return tries }
+    burst_films(edit mix, census, 1, edit dice)
+  }
+
+  panic("the droplets are being held apart, though they have no coat")
+}
+
+test "loose mustard in a film neither coats its droplets nor delays their joining" (seed: u32) {
+  var heaped = pair(1)
+  for y in 0..10 {
+    for x in 9..=11 {
+      for _ in 0..100 { heaped.add_grain(grid.place(x, y)) }
+    }
+  }
+
+  expect tries_to_join(heaped, seed) == tries_to_join(pair(1), seed)
+}
