@@ -10,8 +10,11 @@ pub table Kind | label: Str {
 // routine that began on the whole recipe and is still untouched.
 pub data Whisking { last: Kind = :custom, is_on_course: Bool = false }
 
-// Calling the routine doesn't change `last`, since its whisk has yet to reach the dressing.
 pub fn Whisking.after_call(self, has_whole_recipe: Bool) -> Whisking {
+  // A call earns nothing and spoils nothing, since its whisk has yet to reach the dressing.
+  claim result.last == @last
+  claim result.is_on_course == has_whole_recipe
+
   Whisking { ..self, is_on_course: has_whole_recipe }
 }
 
