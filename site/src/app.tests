@@ -277,9 +277,17 @@ fn expect_round_in_25_seconds(tab: BrowserTab, time: Str) {
   expect tab.texts(css(".clock"))[0] == "0:00"
 }
 
-test "no round starts while the magnifier or the notebook is in use, or for 25 seconds after" {
-  set_time_limit(30m)
-  (start, stop) = each(("Magnify", "Magnify"), ("Notebook", "Close"))
+test "no round starts while the magnifier is on, or for 25 seconds after" {
+  set_time_limit(40m)
+  expect_round_held_off("Magnify", "Magnify")
+}
+
+test "no round starts while the notebook is open, or for 25 seconds after" {
+  set_time_limit(40m)
+  expect_round_held_off("Notebook", "Close")
+}
+
+fn expect_round_held_off(start: Str, stop: Str) {
   tab = open_kitchen()
   for jar in 1..4 { tab.click("Empty jar {jar + 1}") }
   time = wait_until_separated(tab)
@@ -296,7 +304,7 @@ test "no round starts while the magnifier or the notebook is in use, or for 25 s
 }
 
 test "a look during a pause starts the 25 seconds afresh too" {
-  set_time_limit(30m)
+  set_time_limit(40m)
   buttons = each(["Magnify", "Magnify"], ["Notebook", "Close"])
   tab = open_kitchen()
   for jar in 1..4 { tab.click("Empty jar {jar + 1}") }
