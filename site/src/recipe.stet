@@ -62,3 +62,18 @@ pub fn Recipe.with_more(self, ingredient: Ingredient) -> Recipe? {
     else => none
   }
 }
+
+// The last spoonful of liquid can't be taken from under mustard.
+pub fn Recipe.with_less(self, ingredient: Ingredient) -> Recipe? {
+  spec strands_mustard = ingredient != :mustard and @oil + @vinegar == 1 and @mustard > 0
+  claim (result is none) == (@spoons(ingredient) == 0 or strands_mustard)
+  claim if result is some(poorer) { @has_one_more(ingredient, poorer) }
+
+  can_spare_liquid = @oil + @vinegar > 1 or @mustard == 0
+  match ingredient {
+    :oil if @oil > 0 and can_spare_liquid => Recipe { ..self, oil: @oil - 1 }
+    :vinegar if @vinegar > 0 and can_spare_liquid => Recipe { ..self, vinegar: @vinegar - 1 }
+    :mustard if @mustard > 0 => Recipe { ..self, mustard: @mustard - 1 }
+    else => none
+  }
+}
