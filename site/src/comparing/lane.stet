@@ -1,0 +1,45 @@
+// One recipe's part in a comparison, and how it gets its result in a round.
+import ./outcome { Outcome, time_limit }
+import ./verdict { Series }
+import ../jar { Jar, steps_per_second }
+import ../recipe { Recipe }
+import ../rules/stopwatch { Stopwatch }
+import ../rules/whisking { Kind }
+
+// The current can still blend a dressing after its whisk has left, so it's given this many steps.
+const grace = 3 * steps_per_second
+
+// All that a comparison sees of a jar.
+pub data Glance { stopwatch: Stopwatch, final_kind: Kind, has_had_routine: Bool }
+
+pub fn Glance.of(jar: Jar) -> Glance {
+  Glance {
+    stopwatch: jar.stopwatch,
+    final_kind: jar.final_kind,
+    has_had_routine: jar.whisking.last == :standard,
+  }
+}
+
+// `outcome` is this round's result, which only joins the series if the round is finished.
+// `rested` counts the steps since this round's routine, until there's a result.
+pub data Lane { series: Series, outcome: Outcome? = none, rested: Size = 0 }
+
+pub fn Lane.new(recipe: Recipe) -> Lane { Lane { series: Series { recipe, outcomes: [] } } }
+
+pub fn Lane.after_step(take self, jar: Glance) -> Lane {
+  if @outcome is not none or not jar.has_had_routine { return self }
+  @outcome = match jar.stopwatch {
+    :running(time) => if time >= time_limit * steps_per_second { :out_of_time } else { none }
+    :stopped(time) if jar.final_kind == :standard => :separated(time)
+    else => if @rested >= grace { :unblended } else { none }
+  }
+
+  @rested += 1
+  self
+}
+
+// Writes down this round's result, and gets ready for the next.
+pub fn Lane.after_round(take self) -> Lane {
+  @series.outcomes.push(@outcome else panic("the round isn't finished"))
+  Lane { series: @series }
+}
