@@ -1,6 +1,9 @@
 // The jars that stand side by side. The page runs this module as Wasm, which is several times
 // faster here than JavaScript.
 import shading { Vec2 }
+import ./comparing/comparison { Comparison, Report }
+import ./comparing/lane { Glance }
+import ./comparing/plan { Plan }
 import ./jar { Jar, steps_per_second }
 import ./notebook { Entry, Notebook, Trial }
 import ./reading { Reading }
@@ -20,11 +23,19 @@ pub type JarIndex = Int where 0 <= it < jar_count
 pub data Hand { jar: JarIndex, at: Vec2 }
 
 // What the cook can ask for with the page's buttons.
-pub type Order = whisk_all | whisk(JarIndex) | add(JarIndex, Ingredient) | empty(JarIndex)
+pub type Order =
+  | whisk_all
+  | whisk(JarIndex)
+  | add(JarIndex, Ingredient)
+  | empty(JarIndex)
+  | compare(Plan)
+  | stop
 
+// `comparison` is the latest one, which may have ended.
 pub unique type Kitchen {
   jars: List<Jar>,
   notebook: Notebook = Notebook(),
+  comparison: Comparison? = none,
   age: Int = 0,
   idle_steps: Int = 0,
 }
@@ -46,6 +57,22 @@ export fn Kitchen.new() -> Kitchen {
   }
 
   Kitchen { jars }
+}
+
+fn Kitchen.is_comparing(self) -> Bool { @comparison is some(latest) and latest.stage != :ended }
+
+// The recipe that a comparison is keeping a jar for. Nothing that the cook does reaches such a jar.
+fn Kitchen.entered_in(self, index: JarIndex) -> Recipe? { @comparison?.recipe_in(index) }
+
+fn Kitchen.is_free(self, index: JarIndex) -> Bool { @entered_in(index) is none }
+
+// Each batch's dice come from the time, so that no round replays another.
+fn Kitchen.begin_round(edit self) {
+  for index in 0..jar_count {
+    recipe = @entered_in(index) else continue
+    @jars[index] = Jar(recipe, u32.wrap(@age + index))
+    @jars[index].start_whisking()
+  }
 }
 
 export fn Kitchen.obey(edit self, order: Order) {
@@ -95,12 +122,20 @@ export fn Kitchen.obey(edit self, order: Order) {
   claim @idle_steps == 0
 
   @idle_steps = 0
+  if order is :whisk(index) | :add(index, _) | :empty(index) and not @is_free(index) { return }
   match order {
-    :whisk_all => for edit jar in @jars { jar.start_whisking() }
+    :whisk_all => for index in 0..jar_count {
+      if @is_free(index) { @jars[index].start_whisking() }
+    }
     :whisk(index) => @jars[index].start_whisking()
     :add(index, ingredient) => @jars[index].add_spoonful(ingredient)
     :empty(index) =>
       @jars[index] = Jar(Recipe { oil: 0, vinegar: 0, mustard: 0 }, u32.wrap(@age + index))
+    :compare(plan) => if plan.objection() is none and not @is_comparing() {
+      @comparison = Comparison(plan)
+      @begin_round()
+    }
+    :stop => if edit @comparison is some(latest) { latest.stop() }
   }
 }
 
@@ -191,6 +226,8 @@ export fn Kitchen.step(edit self, hand: Hand?, is_studied: Bool = false) {
   }
 
   if @idle_steps >= patience and not is_studied { @obey(:whisk_all) }
+  if edit @comparison is some(latest) and latest.begin_round_if_due(is_studied) { @begin_round() }
+  grip = if hand is some(held) and @is_free(held.jar) { hand } else { none }
   @age += 1
   for index, edit jar in @jars {
     invariant @notebook.trials
@@ -199,15 +236,17 @@ export fn Kitchen.step(edit self, hand: Hand?, is_studied: Bool = false) {
 
     jar.pour()
     was_running = jar.stopwatch is :running(_)
-    jar.step(if hand is some(held) and held.jar == index { held.at } else { none })
+    jar.step(if grip is some(held) and held.jar == index { held.at } else { none })
     if was_running and jar.stopwatch is :stopped(time) {
       @notebook.record(jar.recipe, jar.final_kind, time)
     }
   }
 
-  is_busy =
-    hand is not none or @jars.any(jar => jar.stopwatch is :running(_) or jar.stream is not none)
+  is_busy = @is_comparing()
+    or hand is not none
+    or @jars.any(jar => jar.stopwatch is :running(_) or jar.stream is not none)
   @idle_steps = if is_busy or is_studied { 0 } else { @idle_steps + 1 }
+  if edit @comparison is some(latest) { latest.step(@jars.map(Glance.of), is_studied) }
 }
 
 export fn Kitchen.steps_taken(self) -> Int { @age }
@@ -225,6 +264,8 @@ export fn Kitchen.results(self) -> List<Entry> {
 
   @notebook.entries()
 }
+
+export fn Kitchen.report(self) -> Report? { @comparison?.report() }
 
 export fn Kitchen.snapshots(self) -> List<Snapshot> { @jars.map(Snapshot.of) }
 
