@@ -8,6 +8,7 @@
   --vinegar: #f08a9b;
   --mustard: #fff0a0;
   --pooled: #ff7d4d;
+  --comparing: #9fe0c8;
   color-scheme: dark;
   background: #1f130d;
 }
@@ -31,6 +32,24 @@ main > header {
 main > header button { pointer-events: auto; }
 h1 { margin: 0; font-size: 1.5rem; font-weight: 400; color: #fdf3d0; }
 hgroup p { margin: 0; color: #cfdcd3; }
+main > header hgroup { flex: 1 1 16rem; }
+
+/* This hangs below the buttons, so that they stay where they are when it comes. */
+.standing {
+  position: absolute;
+  inset: calc(100% - 1.75rem) 0.75rem auto;
+  width: fit-content;
+  margin-inline: auto;
+  display: flex;
+  gap: 0.75rem;
+  align-items: center;
+  padding: 0.25rem 0.75rem;
+  border: 1px solid var(--comparing);
+  border-radius: var(--radius);
+  font-weight: 600;
+  color: var(--comparing);
+  background: #061514;
+}
 
 /* The picture gives each jar a quarter of its width, so the cards line up with the jars. A narrow
    window shows two jars, and scrolls sideways to the others. */
@@ -53,6 +72,6 @@ canvas:active { cursor: grabbing; }
 
 @media (max-width: 30rem) {
   main > header { padding-inline: 0.75rem; }
-  main > header .row { gap: 0.125rem; }
-  main > header button { padding-inline: 0.4rem; gap: 0.25rem; font-size: 0.8rem; }
+  main > header .row { flex: 100%; flex-wrap: nowrap; gap: 0.125rem; }
+  main > header .row button { flex: auto; flex-direction: column; gap: 0.125rem; height: auto; padding: 0.3rem 0.25rem; font-size: 0.8rem; }
 }

@@ -6,8 +6,10 @@ import site
 import widgets/shortcuts { Command }
 import widgets/tooltips
 import ./page/card { Card }
+import ./page/compare { Compare }
 import ./page/results { Results }
 import ./page/session
+import ./page/wording
 
 const config = site.Config { wasm: ["site/src/kitchen"] }
 
@@ -20,6 +22,7 @@ const lens_moves = [
 
 view Page() {
   var listener = shortcuts.Listener()
+  var is_compare_open = false
 
   <main
     class="dark"
@@ -29,22 +32,28 @@ view Page() {
       }
     }
   >
-    <TopBar/>
+    <TopBar on.compare={@is_compare_open = true}/>
     <div class="counter">
       <Picture/>
       for jar, reading in session.readings key jar {
-        <Card jar={jar} reading={reading} on.order={session.give(value)}/>
+        <Card
+          jar={jar}
+          reading={reading}
+          is_taking_part={session.is_taking_part(jar)}
+          on.order={session.give(value)}
+        />
       }
     </div>
     if session.has_gpu == false { <p class="alert no-gpu">"This page needs WebGPU."</p> }
     if session.is_notebook_open {
       <Results entries={session.results} on.close={session.close_notebook()}/>
     }
+    if @is_compare_open { <Compare on.close={@is_compare_open = false}/> }
     <tooltips.Tooltips/>
   </main>
 }
 
-view TopBar() {
+view TopBar(on.compare) {
   <header>
     <hgroup>
       <h1>"Oil, Vinegar and Mustard"</h1>
@@ -55,6 +64,9 @@ view TopBar() {
       }
     </hgroup>
     <div class="row">
+      <button class="ghost" on.click={on.compare()}>
+        <Icon name={icons.scale}/><span>"Compare"</span>
+      </button>
       <button class="ghost" on.click={session.open_notebook()}>
         <Icon name={icons.notebook_pen}/><span>"Notebook"</span>
       </button>
@@ -77,6 +89,14 @@ view TopBar() {
         <Icon name={icons.tornado}/>"Whisk all"
       </button>
     </div>
+    if session.report is some(report) {
+      <div class="standing">
+        <span role="status">{wording.standing(report)}</span>
+        if session.is_comparing {
+          <button class="small" on.click={session.stop_comparing()}>"Stop"</button>
+        }
+      </div>
+    }
   </header>
 }
 

@@ -563,3 +563,104 @@ test "no button or key for looking at the jars moves a whisk that's being held" 
     expect is_steel(color_in(tab, 0, 43, 170))
   }
 }
+
+// ## Comparing recipes
+
+fn form_amounts(tab: BrowserTab) -> List<Text> {
+  tab.texts(css(".amount b")).chunks(3).map(spoons => spoons.join(","))
+}
+
+fn card_amounts(tab: BrowserTab) -> List<Text> {
+  tab.texts(css(".spoons")).chunks(3).map(spoons => spoons.join(","))
+}
+
+// `jar` is counted from 1, as on the page.
+fn choose(tab: BrowserTab, jar: Int, oil: Int, vinegar: Int, mustard: Int) {
+  had = tab.texts(css(".amount b"))[3 * jar - 3..3 * jar].filter_map(text => text.to_int())
+  changes = [("vinegar", vinegar - had[1]), ("oil", oil - had[0]), ("mustard", mustard - had[2])]
+  for (name, change) in changes {
+    way = if change < 0 { "Less" } else { "More" }
+    for _ in 0..change.abs() { tab.click("{way} {name} in jar {jar}") }
+  }
+}
+
+fn refusal(tab: BrowserTab) -> Text {
+  reason = tab.texts(css("#refusal")).join("")
+  expect tab.is_disabled("Start") == (reason != "")
+  reason
+}
+
+fn standing(tab: BrowserTab) -> Text { tab.texts(css(".standing [role=status]")).join("") }
+
+test "the form starts from the jars, says why Start is refused, and changes nothing" {
+  set_time_limit(20m)
+  tab = open_kitchen()
+  opening: List<Text> = ["4,4,0", "4,4,1", "4,4,2", "4,4,4"]
+  tab.click("Compare")
+  expect form_amounts(tab) == opening and refusal(tab) == ""
+  expect [1, 2, 3, 4].all(jar => tab.is_checked("Include jar {jar}"))
+  expect tab.texts(css(".segmented [aria-pressed=true]")) == ["3 rounds"]
+
+  choose(tab, 1, 6, 2, 0)
+  tab.click("Copy to all from jar 1")
+  expect form_amounts(tab) == List.filled(4, "6,2,0")
+  expect refusal(tab) == "Jars 1 and 2 are alike. Change one, or leave it out."
+  for (jar, mustard) in [(2, 1), (3, 2), (4, 4)] { choose(tab, jar, 6, 2, mustard) }
+  expect form_amounts(tab) == ["6,2,0", "6,2,1", "6,2,2", "6,2,4"] and refusal(tab) == ""
+
+  choose(tab, 1, 6, 4, 0)
+  expect form_amounts(tab)[0] == "6,4,0" and tab.is_disabled("More vinegar in jar 1")
+  choose(tab, 1, 0, 4, 0)
+  expect refusal(tab) == "Jar 1 needs oil. Add some, or leave it out."
+  tab.click("Include jar 1")
+  expect refusal(tab) == ""
+  for jar in [2, 3] { tab.click("Include jar {jar}") }
+  expect refusal(tab) == "Choose at least two jars."
+
+  wait(4s)
+  tab.click("Close")
+  wait(4s)
+  expect card_amounts(tab) == opening and standing(tab) == "" and marked_jars(tab) == []
+  expect tab.texts(css(".clock")) == List.filled(4, "0:01")
+
+  tab.click("Compare")
+  expect form_amounts(tab) == opening and refusal(tab) == ""
+}
+
+fn disabled_buttons(tab: BrowserTab) -> List<Int> {
+  [1, 2, 3, 4].map(jar => tab.count(css(".jar:nth-of-type({jar}) button:disabled")))
+}
+
+test "Start ends a pause and keeps the chosen jars from the cook, until Stop" {
+  set_time_limit(20m)
+  tab = open_kitchen()
+  for jar in [3, 4] { tab.click("Empty jar {jar}") }
+  wait(50ms)
+  tab.click("Pause")
+  tab.click("Compare")
+  choose(tab, 1, 6, 2, 0)
+  for jar in [3, 4] { tab.click("Include jar {jar}") }
+  tab.click("5 rounds")
+  tab.click("Start")
+  wait(50ms)
+  expect tab.count(css("dialog")) == 0 and tab.attribute("Pause", "aria-pressed") != "true"
+  expect standing(tab) == "Round 1 of 5"
+    and card_amounts(tab) == ["6,2,0", "4,4,1", "0,0,0", "0,0,0"]
+  expect [1, 2, 3, 4].filter(jar => tab.has_text(css(".jar:nth-of-type({jar})"), "comparing"))
+    == [1, 2]
+
+  // An empty jar can't take mustard.
+  expect disabled_buttons(tab) == [5, 5, 1, 1]
+  expect [0, 1, 2, 3].map(jar => takes_whisk(tab, jar, 44, 48)) == [false, false, true, true]
+  tab.click("Compare")
+  expect refusal(tab) == "A comparison is under way. Stop it, or wait for it to end."
+  tab.click("Close")
+
+  tab.click("Pause")
+  tab.click("Stop")
+  wait(50ms)
+  expect standing(tab) == "No verdict: stopped before three rounds were finished"
+  expect tab.attribute("Pause", "aria-pressed") == "true" and not tab.is_visible("Stop")
+  expect disabled_buttons(tab) == [0, 0, 1, 1] and not tab.is_visible("comparing")
+  expect takes_whisk(tab, 0, 44, 48)
+}

@@ -19,8 +19,8 @@ h2 { position: relative; height: 2rem; align-items: center; font-size: 1.05rem; 
 .clock { font: 300 1.75rem/1.1 var(--font-sans); font-variant-numeric: tabular-nums; }
 .clock.unset, .measures { font-size: 0.75rem; color: var(--muted-foreground); }
 
-/* A narrow card has no room beside its clock, so this sits above it, where it moves nothing. */
-.custom {
+/* A narrow card has no room beside its clock, so these sit above it, where they move nothing. */
+.custom, .taking-part {
   position: absolute;
   inset: auto 0 100% auto;
   padding: 0 0.5em;
@@ -29,6 +29,8 @@ h2 { position: relative; height: 2rem; align-items: center; font-size: 1.05rem; 
   color: #1f130d;
   background: var(--mustard);
 }
+
+.taking-part { inset: auto auto 100% 0; background: var(--comparing); }
 
 .sizes { position: relative; display: flex; height: 0.7rem; border-radius: 1rem; background: #4d1020; }
 .droplet { flex: none; border-radius: 1rem; background: var(--oil); box-shadow: inset -1px 0 #4d1020; }

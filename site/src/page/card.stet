@@ -6,13 +6,14 @@ import ../reading { Reading }
 import ../recipe { Ingredient }
 import ../rules/separation { is_pool, pooled_percent }
 
-pub view Card(jar: JarIndex, reading: Reading, on.order: Order) {
+pub view Card(jar: JarIndex, reading: Reading, is_taking_part: Bool, on.order: Order) {
   <section class="jar" class.separated={reading.is_separated()} aria-label="Jar {jar + 1}">
     <h2>
       <span class="verdict">{wording.verdict(reading)}</span>
       <span class="clock" class.unset={reading.stopwatch.time() is none}>
         {wording.clock(reading)}
       </span>
+      if is_taking_part { <span class="taking-part">"comparing"</span> }
       if reading.is_custom { <span class="custom">"custom"</span> }
     </h2>
     <SizeBar sizes={reading.sizes}/>
@@ -26,7 +27,7 @@ pub view Card(jar: JarIndex, reading: Reading, on.order: Order) {
           class="small add-{ingredient.name}"
           aria-label="Add {ingredient.name} to jar {jar + 1}"
           data-tip="It has {reading.recipe.spoons(ingredient).with_noun("spoonful", "spoonfuls")}. Add one more."
-          disabled={reading.recipe.with_more(ingredient) is none}
+          disabled={is_taking_part or reading.recipe.with_more(ingredient) is none}
           on.click={on.order(:add(jar, ingredient))}
         >
           <b class="spoons">{reading.recipe.spoons(ingredient)}</b>
@@ -36,10 +37,20 @@ pub view Card(jar: JarIndex, reading: Reading, on.order: Order) {
       }
     </div>
     <div class="actions">
-      <button class="ghost small" aria-label="Whisk jar {jar + 1}" on.click={on.order(:whisk(jar))}>
+      <button
+        class="ghost small"
+        aria-label="Whisk jar {jar + 1}"
+        disabled={is_taking_part}
+        on.click={on.order(:whisk(jar))}
+      >
         <Icon name={icons.tornado}/>"Whisk"
       </button>
-      <button class="ghost small" aria-label="Empty jar {jar + 1}" on.click={on.order(:empty(jar))}>
+      <button
+        class="ghost small"
+        aria-label="Empty jar {jar + 1}"
+        disabled={is_taking_part}
+        on.click={on.order(:empty(jar))}
+      >
         <Icon name={icons.rotate_ccw}/>"Empty"
       </button>
     </div>

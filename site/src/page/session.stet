@@ -3,6 +3,7 @@ import browser
 import gpu
 import graphics
 import shading { Vec2, saturate, vec2 }
+import ../comparing/comparison { Report }
 import ../jar { steps_per_second }
 import ../kitchen { JarIndex, Kitchen, Order }
 import ../notebook { Entry }
@@ -17,6 +18,7 @@ const steps_per_reading = 10
 pub var has_gpu: Bool? = none
 pub var readings: List<Reading> = []
 pub var results: List<Entry> = []
+pub var report: Report? = none
 pub var is_paused = false
 pub var is_magnifying = false
 pub var is_notebook_open = false
@@ -43,6 +45,13 @@ pub fn give(order: Order) {
   @orders.push(order)
   @is_paused = false
 }
+
+// Unlike the other orders, this leaves a pause as it is.
+pub fn stop_comparing() { @orders.push(:stop) }
+
+pub live is_comparing = @report?.round is not none
+
+pub fn is_taking_part(jar: JarIndex) -> Bool { @report is some(latest) and latest.taking_part[jar] }
 
 pub fn toggle_pause() { @is_paused = not @is_paused }
 
@@ -77,7 +86,7 @@ pub fn press(event: PointerEvent) {
   stage = Stage(F32(max(event.width, 1) / max(event.height, 1)))
   at = place_of(event)
   hand = stage.hand_at(at, nearest_jar(at))
-  if not glass.contains(hand.at) { return }
+  if not glass.contains(hand.at) or is_taking_part(hand.jar) { return }
   (@drag, @is_paused) = (Drag { jar: hand.jar, pointer_id: event.id, at }, false)
 }
 
@@ -116,9 +125,11 @@ task play {
     graphics.resize_to_display(canvas)
     stage = Stage(F32(max(canvas.width, 1)) / F32(max(canvas.height, 1)))
     while steps_due >= 1 {
+      has_orders = not @orders.is_empty()
+      while not @orders.is_empty() { kitchen.obey(@orders.remove(0)) }
       if not @is_paused { advance(edit kitchen, stage) }
-      if @is_paused or kitchen.steps_taken() % steps_per_reading == 0 {
-        (@readings, @results) = (kitchen.readings(), kitchen.results())
+      if has_orders or @is_paused or kitchen.steps_taken() % steps_per_reading == 0 {
+        (@readings, @results, @report) = (kitchen.readings(), kitchen.results(), kitchen.report())
       }
 
       steps_due -= 1
@@ -130,7 +141,6 @@ task play {
 }
 
 fn advance(edit kitchen: Kitchen, stage: Stage) {
-  while not @orders.is_empty() { kitchen.obey(@orders.remove(0)) }
   hand = @drag.map(held => stage.hand_at(held.at, held.jar))
   kitchen.step(hand, is_studied: @was_studied)
   @was_studied = @is_magnifying or @is_notebook_open

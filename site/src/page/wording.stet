@@ -1,6 +1,10 @@
-// How the page puts a jar's measurements into words.
+// How the page puts a jar's measurements, and a comparison, into words.
+import ../comparing/comparison { Report }
+import ../comparing/plan { Objection }
+import ../comparing/verdict { Verdict }
 import ../jar { steps_per_second }
 import ../reading { Reading }
+import ../recipe { Recipe }
 import ../rules/separation
 
 pub fn minutes_and_seconds(steps: Int) -> Text {
@@ -33,4 +37,28 @@ pub fn verdict(reading: Reading) -> Text {
 
 pub fn clock(reading: Reading) -> Text {
   reading.stopwatch.time().map(steps => minutes_and_seconds(steps)) else "not timed"
+}
+
+pub fn amounts(recipe: Recipe) -> Text {
+  "{recipe.oil} oil, {recipe.vinegar} vinegar, {recipe.mustard} mustard"
+}
+
+pub fn refusal(objection: Objection) -> Text {
+  match objection {
+    :too_few_jars => "Choose at least two jars."
+    :needs_oil(jar) => "Jar {jar + 1} needs oil. Add some, or leave it out."
+    :needs_vinegar(jar) => "Jar {jar + 1} needs vinegar. Add some, or leave it out."
+    :alike(first, second) =>
+      "Jars {first + 1} and {second + 1} are alike. Change one, or leave it out."
+  }
+}
+
+// The round that a comparison has reached, and afterward its verdict.
+pub fn standing(report: Report) -> Text {
+  if report.round is some(round) { return "Round {round} of {report.rounds}" }
+  match Verdict.of(report.table) {
+    :too_few_rounds => "No verdict: stopped before three rounds were finished"
+    :lasts_longest(recipe) => "{amounts(recipe)} lasts longest"
+    :too_close(recipes) => "Too close to call between {recipes.map(amounts).join(" and ")}"
+  }
 }

@@ -1,3 +1,4 @@
+import ../comparing/verdict { Series }
 import ../recipe { Recipe, Spoons }
 import ../rules/stopwatch { Stopwatch }
 
@@ -24,3 +25,19 @@ test heading {
   1, [30, 10, 10], :stopped(3600)         => "Separated after, 1:00"
   1, [10, 10, 10, 10, 10], :stopped(3600) => "Blended, 1:00"
 }
+
+// Each recipe has 6 oil and 2 vinegar, and lasts just as long in each of three rounds.
+fn announced(round: Int?, seconds: [Int]) -> Text {
+  table = List.filled_by(seconds.size, mustard => Series {
+    recipe: Recipe { oil: 6, vinegar: 2, mustard },
+    outcomes: List.filled(3, :separated(60 * seconds[mustard])),
+  })
+
+  standing(Report { round, rounds: 5, taking_part: [], table })
+}
+
+expect announced(4, [9, 30]) == "Round 4 of 5"
+expect announced(none, [9, 30, 20]) == "6 oil, 2 vinegar, 1 mustard lasts longest"
+
+expect announced(none, [9, 30, 30])
+  == "Too close to call between 6 oil, 2 vinegar, 1 mustard and 6 oil, 2 vinegar, 2 mustard"

@@ -1,0 +1,25 @@
+.compare { width: 48rem; }
+
+form { display: grid; gap: 0.75rem; max-width: none; }
+form > * { margin: 0; }
+
+.choices { display: grid; grid-template-columns: repeat(4, minmax(0, 1fr)); gap: 0.5rem; }
+.choice { display: grid; gap: 0.3rem; padding: 0.5rem; border: 1px solid var(--border); border-radius: var(--radius); }
+.choice label { margin: 0; white-space: nowrap; }
+.left-out { border-style: dashed; }
+
+.amount { display: flex; justify-content: space-between; align-items: center; white-space: nowrap; }
+.oil { color: var(--oil); }
+.vinegar { color: var(--vinegar); }
+.mustard { color: var(--mustard); }
+.left-out .amount { color: var(--muted-foreground); }
+
+.segmented { justify-self: start; }
+footer p { flex: 1; align-self: center; margin: 0; }
+
+@media (max-width: 46rem) {
+  .choices { grid-template-columns: repeat(2, minmax(0, 1fr)); }
+
+  /* There's always room for a reason, so that no button moves under a finger. */
+  footer p { flex: 100%; min-height: 2lh; }
+}
