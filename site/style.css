@@ -70,6 +70,15 @@ canvas:active { cursor: grabbing; }
 
 .notebook { width: 45rem; }
 
+/* On a narrow screen a table's rows become cards. These put a card's figures side by side. */
+@media (max-width: 48rem) {
+  .figures tbody tr { display: grid; grid-template-columns: repeat(6, minmax(0, 1fr)); gap: 0 0.25rem; padding-block: 0.4rem; }
+  .figures tbody tr::before, .figures tbody tr::after { content: none; }
+  .figures tbody tr > * { display: block; width: auto; height: auto; padding: 0; text-align: start; white-space: normal; }
+  .figures tbody tr > ::before { position: static; float: none; display: block; width: auto; margin: 0; padding: 0; font: 400 0.7rem/1.5 var(--font-sans); white-space: nowrap; }
+  .scores .figures tbody tr > :first-child { grid-column: 1 / -1; }
+}
+
 @media (max-width: 30rem) {
   main > header { padding-inline: 0.75rem; }
   main > header .row { flex: 100%; flex-wrap: nowrap; gap: 0.125rem; }

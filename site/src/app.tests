@@ -664,3 +664,120 @@ test "Start ends a pause and keeps the chosen jars from the cook, until Stop" {
   expect disabled_buttons(tab) == [0, 0, 1, 1] and not tab.is_visible("comparing")
   expect takes_whisk(tab, 0, 44, 48)
 }
+
+// These recipes have one spoonful of vinegar and no mustard, so they soon separate.
+fn start_quick_comparison(tab: BrowserTab, oils: [Int], rounds: Int) {
+  for jar in 1..=4 { tab.click("Empty jar {jar}") }
+  wait(50ms)
+  tab.click("Compare")
+  for jar in 1..=4 {
+    if oils.get(jar - 1) is some(oil) {
+      choose(tab, jar, oil, 1, 0)
+    } else {
+      tab.click("Include jar {jar}")
+    }
+  }
+
+  tab.click("{rounds} rounds")
+  tab.click("Start")
+  wait(50ms)
+}
+
+// Returns the final times of the first few jars.
+fn wait_for_times(tab: BrowserTab, jars: Int) -> List<Text> {
+  for _ in 0..240 {
+    wait(250ms)
+    if tab.texts(css(".verdict"))[..jars].all(verdict => verdict == "Separated after") {
+      return tab.texts(css(".clock"))[..jars]
+    }
+  }
+
+  panic("they have no final times after a minute")
+}
+
+fn expect_round_in_3_seconds(tab: BrowserTab, round: Int, rounds: Int) {
+  wait(2500ms)
+  expect standing(tab) == "Round {round - 1} of {rounds}"
+  wait(750ms)
+  expect standing(tab) == "Round {round} of {rounds}"
+}
+
+test "the magnifier, the notebook and a pause hold back the next round" {
+  set_time_limit(40m)
+  tab = open_kitchen()
+  start_quick_comparison(tab, [4, 5], 3)
+  for k, (start, stop) in [("Magnify", "Magnify"), ("Notebook", "Close")] {
+    tab.click(start)
+    times = wait_for_times(tab, 2)
+    wait(4s)
+    expect tab.texts(css(".clock"))[..2] == times
+    tab.click(stop)
+
+    tab.click("Pause")
+    wait(4s)
+    tab.click("Pause")
+    expect_round_in_3_seconds(tab, k + 2, 3)
+  }
+}
+
+fn expect_on_phone(tab: BrowserTab, target: Str, count: Int) {
+  boxes = tab.bounding_boxes(target)
+  expect boxes.size == count
+  expect boxes.all(box => box.x >= 0 and box.width > 0 and box.x + box.width <= 390)
+  for k, box in boxes { expect not boxes[..k].any(other => other.overlaps(box)) }
+}
+
+fn seconds_in(time: Str) -> F64 {
+  (minutes, seconds) = time.cut(':')
+  60 * (minutes.to_float() else panic("it's no time"))
+    + (seconds?.to_float() else panic("it's no time"))
+}
+
+test "on a phone, an open table fills with five rounds of four recipes, and holds none back" {
+  set_time_limit(60m)
+  tab = open_kitchen()
+  tab.resize(390, 760)
+  start_quick_comparison(tab, [3, 4, 5, 6], 5)
+  expect standing(tab) == "Round 1 of 5"
+  expect_on_phone(tab, css("main > header button, .standing [role=status]"), 7)
+  expect tab.bounding_box("Stop").y < 200
+
+  tab.click("Compare")
+  expect tab.texts(css(".scores td")).count(cell => cell == "–") == 24
+  var rounds = List<List<Text>>()
+  for round in 1..=5 {
+    rounds.push(wait_for_times(tab, 4))
+    if round < 5 { expect_round_in_3_seconds(tab, round + 1, 5) }
+  }
+
+  // The table and the dots have the times that the cards showed.
+  cells = tab.texts(css(".scores tbody :is(td, th)")).chunks(7).list()
+  (dots, track) = (tab.bounding_boxes(css(".dot")), tab.bounding_boxes(css(".track"))[0])
+  expect tab.texts(css(".tick")) == ["0:00", "0:10", "0:20", "0:30"]
+  for jar in 0..4 {
+    times = rounds.map(round => round[jar])
+    expect cells[jar][0].replace("\u{a0}", " ") == "{jar + 3} oil, 1 vinegar, 0 mustard"
+    expect cells[jar][1..] == times + [times.sorted()[2]]
+    for round, time in times {
+      dot = dots[5 * jar + round]
+      expect (dot.x + dot.width / 2 - track.x - track.width * seconds_in(time) / 30).abs() < 1.5
+    }
+  }
+
+  expect tab.has_text(css(".scores"), "five sixths") and refusal(tab) == ""
+  expect_on_phone(tab, css(".scores tbody :is(td, th)"), 28)
+  expect_on_phone(tab, css(".choice button, .amount > span, form footer button"), 42)
+  expect [".compare", ".figures"].all(box => not tab.overflows_horizontally(css(box)))
+
+  verdict = standing(tab)
+  expect verdict.ends_with("lasts longest") or verdict.starts_with("Too close to call between")
+  tab.click("Close the results")
+  expect not tab.is_visible("Stop") and disabled_buttons(tab) == [0, 0, 0, 0]
+
+  // The table outlasts the jars.
+  tab.click("Empty jar 1")
+  wait(50ms)
+  tab.click("Compare")
+  expect tab.texts(css(".scores tbody :is(td, th)")).chunks(7).list() == cells
+  expect tab.texts(css(".scores h2")) == [verdict]
+}

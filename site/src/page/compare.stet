@@ -1,6 +1,7 @@
-// The dialog in which a comparison is set up.
+// The dialog in which a comparison is set up, below the results of the latest one.
 import icons { Icon }
 import widgets/dialog
+import ./scores { Scores }
 import ./session
 import ./wording
 import ../comparing/plan { Choice, Length, Plan }
@@ -21,6 +22,7 @@ pub view Compare(on.close) {
   }
 
   <dialog.Dialog class="compare" aria-label="Compare" on.close={on.close()}>
+    if session.report is some(report) { <Scores report={report} on.close={on.close()}/> }
     <form on.submit={start()}>
       <h2>"Compare recipes"</h2>
       <p class="muted">

@@ -1,5 +1,6 @@
 // How the page puts a jar's measurements, and a comparison, into words.
 import ../comparing/comparison { Report }
+import ../comparing/outcome { Outcome }
 import ../comparing/plan { Objection }
 import ../comparing/verdict { Verdict }
 import ../jar { steps_per_second }
@@ -39,8 +40,14 @@ pub fn clock(reading: Reading) -> Text {
   reading.stopwatch.time().map(steps => minutes_and_seconds(steps)) else "not timed"
 }
 
+// A line never breaks between an amount and its ingredient.
 pub fn amounts(recipe: Recipe) -> Text {
-  "{recipe.oil} oil, {recipe.vinegar} vinegar, {recipe.mustard} mustard"
+  "{recipe.oil}\u{a0}oil, {recipe.vinegar}\u{a0}vinegar, {recipe.mustard}\u{a0}mustard"
+}
+
+pub fn result_of(outcome: Outcome) -> Text {
+  time = minutes_and_seconds(outcome.seconds() * steps_per_second)
+  if outcome == :out_of_time { "over {time}" } else { time }
 }
 
 pub fn refusal(objection: Objection) -> Text {

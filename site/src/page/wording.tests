@@ -26,6 +26,13 @@ test heading {
   1, [10, 10, 10, 10, 10], :stopped(3600) => "Blended, 1:00"
 }
 
+test result_of {
+  :unblended         => "0:00"
+  :separated(3839)   => "1:03"
+  :separated(10_799) => "2:59"
+  :out_of_time       => "over 3:00"
+}
+
 // Each recipe has 6 oil and 2 vinegar, and lasts just as long in each of three rounds.
 fn announced(round: Int?, seconds: [Int]) -> Text {
   table = List.filled_by(seconds.size, mustard => Series {
@@ -33,7 +40,7 @@ fn announced(round: Int?, seconds: [Int]) -> Text {
     outcomes: List.filled(3, :separated(60 * seconds[mustard])),
   })
 
-  standing(Report { round, rounds: 5, taking_part: [], table })
+  standing(Report { round, rounds: 5, taking_part: [], table }).replace("\u{a0}", " ")
 }
 
 expect announced(4, [9, 30]) == "Round 4 of 5"
