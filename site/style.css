@@ -74,9 +74,14 @@ canvas:active { cursor: grabbing; }
 @media (max-width: 48rem) {
   .figures tbody tr { display: grid; grid-template-columns: repeat(6, minmax(0, 1fr)); gap: 0 0.25rem; padding-block: 0.4rem; }
   .figures tbody tr::before, .figures tbody tr::after { content: none; }
-  .figures tbody tr > * { display: block; width: auto; height: auto; padding: 0; text-align: start; white-space: normal; }
+  .figures tbody tr > * { display: block; width: auto; height: auto; margin: 0; padding: 0; font-size: 0.875rem; text-align: start; white-space: normal; }
   .figures tbody tr > ::before { position: static; float: none; display: block; width: auto; margin: 0; padding: 0; font: 400 0.7rem/1.5 var(--font-sans); white-space: nowrap; }
   .scores .figures tbody tr > :first-child { grid-column: 1 / -1; }
+
+  /* A card takes its first cell for a title, but the notebook's is just one of three amounts. */
+  .notebook .figures tbody tr { grid-template-columns: repeat(3, minmax(0, 1fr)) 1.2fr; row-gap: 0.25rem; }
+  .notebook .figures tbody tr > :first-child { font-weight: 400; }
+  .notebook .figures tbody tr > :first-child::before { content: "Oil"; color: var(--muted-foreground); }
 }
 
 @media (max-width: 30rem) {

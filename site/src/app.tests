@@ -781,3 +781,17 @@ test "on a phone, an open table fills with five rounds of four recipes, and hold
   expect tab.texts(css(".scores tbody :is(td, th)")).chunks(7).list() == cells
   expect tab.texts(css(".scores h2")) == [verdict]
 }
+
+// ## Looks
+
+test "on a phone, all of a notebook's row can be read without scrolling sideways" {
+  set_time_limit(20m)
+  tab = open_on_phone(1)
+  time = wait_until_separated(tab)
+  tab.tap("Notebook")
+  cells = css("tbody td, tbody th")
+  expect tab.texts(cells) == ["4", "4", "0", "Standard", time, time, "1"]
+  expect_on_phone(tab, cells, 7)
+  expect [".notebook", ".figures"].all(box => not tab.overflows_horizontally(css(box)))
+  expect not tab.overflows_horizontally(css("td", text: "Standard"))
+}

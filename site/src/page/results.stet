@@ -51,7 +51,7 @@ pub view Results(entries: [Entry], on.close) {
     <data_table.Table
       table={@times}
       label="Recipes"
-      cards={false}
+      class="figures"
       style.max-height="55vh"
       empty="A recipe is written down here when it separates."
     >
