@@ -795,3 +795,16 @@ test "on a phone, all of a notebook's row can be read without scrolling sideways
   expect [".notebook", ".figures"].all(box => not tab.overflows_horizontally(css(box)))
   expect not tab.overflows_horizontally(css("td", text: "Standard"))
 }
+
+test "on a touch screen, each jar's part of the form stays inside its box" {
+  set_time_limit(8m)
+  tab = open_on_phone(4)
+  tab.tap("Compare")
+  tab.tap("Include jar 4")
+  expect_on_phone(tab, css(".choice button, .amount > span, form footer button"), 42)
+  for jar in 1..=4 {
+    expect not tab.overflows_horizontally(css(".choice:nth-child({jar})"))
+  }
+
+  expect not tab.overflows_horizontally(css(".compare"))
+}

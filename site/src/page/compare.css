@@ -23,3 +23,10 @@ footer p { flex: 1; align-self: center; margin: 0; }
   /* There's always room for a reason, so that no button moves under a finger. */
   footer p { flex: 100%; min-height: 2lh; }
 }
+
+/* A touch screen's buttons are larger, and leave no room for an amount beside its name. */
+@media (pointer: coarse), (max-width: 24rem) {
+  .choice { grid-template-columns: minmax(0, 1fr); padding-inline: 0.3rem; font-size: 0.875rem; }
+  .amount span { display: grid; justify-items: center; font-size: 0.75rem; line-height: 1.1; }
+  .amount b { font-size: 1.1rem; }
+}
