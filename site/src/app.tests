@@ -1,4 +1,5 @@
 import test_tabs { BrowserTab, TestColor, css, open_blank_tab, role, wait }
+import ./recipe { Ingredient }
 
 with test_tabs
 
@@ -807,4 +808,16 @@ test "on a touch screen, each jar's part of the form stays inside its box" {
   }
 
   expect not tab.overflows_horizontally(css(".compare"))
+}
+
+test "on a phone, the round and Stop are in view, and a chosen jar's amounts fit their buttons" {
+  set_time_limit(8m)
+  tab = open_on_phone(4)
+  tab.tap("Compare")
+  tab.tap("Start")
+  wait(500ms)
+  expect disabled_buttons(tab) == [5, 5, 5, 5] and standing(tab) == "Round 1 of 3"
+  expect Ingredient.all.all(one => not tab.overflows_horizontally("Add {one.name} to jar 1"))
+  expect_on_phone(tab, css("main > header button, .standing [role=status]"), 7)
+  expect tab.bounding_box("Stop").y < 200
 }

@@ -43,8 +43,13 @@ h2 { position: relative; height: 2rem; align-items: center; font-size: 1.05rem; 
 .actions button { gap: 0.3em; min-width: 0; padding-inline: 0.2rem; white-space: nowrap; }
 
 .recipe { grid-auto-columns: auto; }
+.recipe button { font-size: 0.8rem; gap: 0.2em; }
 .spoons { font-size: 1.1em; }
 .add-oil { color: var(--oil); }
 .add-vinegar { color: var(--vinegar); }
 .add-mustard { color: var(--mustard); }
 .plus { color: var(--muted-foreground); }
+
+/* These buttons are also where the recipe is read, so a disabled one loses only its face and its plus. */
+.recipe button:disabled { opacity: 1; background: none; box-shadow: inset 0 0 0 1px var(--border); }
+.recipe button:disabled .plus { visibility: hidden; }
