@@ -579,7 +579,9 @@ fn card_amounts(tab: BrowserTab) -> List<Text> {
 fn choose(tab: BrowserTab, jar: Int, oil: Int, vinegar: Int, mustard: Int) {
   had = tab.texts(css(".amount b"))[3 * jar - 3..3 * jar].filter_map(text => text.to_int())
   changes = [("vinegar", vinegar - had[1]), ("oil", oil - had[0]), ("mustard", mustard - had[2])]
-  for (name, change) in changes {
+
+  // Amounts go down first, to make room.
+  for (name, change) in changes.sorted_by(one => one.1 > 0) {
     way = if change < 0 { "Less" } else { "More" }
     for _ in 0..change.abs() { tab.click("{way} {name} in jar {jar}") }
   }
@@ -820,4 +822,29 @@ test "on a phone, the round and Stop are in view, and a chosen jar's amounts fit
   expect Ingredient.all.all(one => not tab.overflows_horizontally("Add {one.name} to jar 1"))
   expect_on_phone(tab, css("main > header button, .standing [role=status]"), 7)
   expect tab.bounding_box("Stop").y < 200
+}
+
+// The first jar has just been whisked into a few droplets and many specks.
+fn open_with_specks() -> BrowserTab {
+  tab = open_kitchen()
+  for jar in 2..=4 { tab.click("Empty jar {jar}") }
+  wait(50ms)
+  tab.click("Compare")
+  choose(tab, 1, 1, 9, 0)
+  choose(tab, 2, 1, 1, 0)
+  for jar in [3, 4] { tab.click("Include jar {jar}") }
+  tab.click("Start")
+  wait(8s)
+  expect droplet_count(tab) > 80
+  tab
+}
+
+test "the bar of sizes is filled to its end, and no segment is too thin to show its oil" {
+  set_time_limit(20m)
+  tab = open_with_specks()
+  bar = tab.bounding_box(css(".jar:nth-of-type(1) .sizes"))
+  segments = tab.bounding_boxes(css(".jar:nth-of-type(1) :is(.droplet, .rest)"))
+  expect segments.size > 10 and segments.all(segment => segment.width > 1.9)
+  expect (segments.sum(segment => segment.width) - bar.width).abs() < 1
+  expect tab.count(css(".jar:nth-of-type(3) :is(.droplet, .rest)")) == 0
 }

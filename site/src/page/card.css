@@ -35,8 +35,8 @@ h2 { position: relative; height: 2rem; align-items: center; font-size: 1.05rem; 
 .sizes { position: relative; display: flex; height: 0.7rem; border-radius: 1rem; background: #4d1020; }
 .droplet { flex: none; border-radius: 1rem; background: var(--oil); box-shadow: inset -1px 0 #4d1020; }
 .pool { background: var(--pooled); }
-.rest { flex: 1; border-radius: 0 1rem 1rem 0; background: radial-gradient(var(--oil) 45%, #0000 60%) 0 0 / 3.7px 3.7px; }
-.rest:first-child { background: none; }
+.rest { flex: 1; border-radius: 0 1rem 1rem 0; background: radial-gradient(var(--oil) 55%, #8f5406 70%) 0 0 / 3.7px 3.7px; }
+.rest:first-child { border-radius: 1rem; }
 .mark { position: absolute; inset-block: -3px; width: 2px; background: var(--foreground); }
 
 .actions { display: grid; grid-auto-flow: column; grid-auto-columns: 1fr; gap: 0.25rem; }

@@ -57,11 +57,13 @@ pub view Card(jar: JarIndex, reading: Reading, is_taking_part: Bool, on.order: O
   </section>
 }
 
-const most_segments = 50
+// A segment for less of the oil than this would be all border, and look like a gap.
+const least_percent = 1
 
 // All the oil, shared out among its droplets. The smallest ones share the last segment.
 view SizeBar(sizes: [u16]) {
-  (oil, drawn) = (sizes.sum(size => Int(size)), sizes[..min(sizes.size, most_segments)])
+  oil = sizes.sum(size => Int(size))
+  drawn = sizes.filter(size => 100 * Int(size) >= least_percent * oil)
 
   <div
     class="sizes"
@@ -77,7 +79,7 @@ view SizeBar(sizes: [u16]) {
         style.width="{100 * F64(size) / F64(oil)}%"
       ></span>
     }
-    <span class="rest"></span>
+    if drawn.size < sizes.size { <span class="rest"></span> }
     <span class="mark" style.left="{pooled_percent}%"></span>
   </div>
 }
