@@ -848,3 +848,15 @@ test "the bar of sizes is filled to its end, and no segment is too thin to show 
   expect (segments.sum(segment => segment.width) - bar.width).abs() < 1
   expect tab.count(css(".jar:nth-of-type(3) :is(.droplet, .rest)")) == 0
 }
+
+test "no droplet shows in the glass's foot" {
+  set_time_limit(20m)
+  tab = open_kitchen()
+  for jar in 1..=3 { tab.click("Empty jar {jar}") }
+  wait(7s)
+  look(tab, frames: 8)
+  inside = List.filled_by(60, x => color_in(tab, 3, F64(x) + 14, 3))
+  foot = List.filled_by(60, x => color_in(tab, 3, F64(x) + 14, -3).g)
+  expect inside.any(is_oil) and inside.any(is_vinegar)
+  expect (foot.max() else 255) - (foot.min() else 0) < 25
+}

@@ -14,6 +14,7 @@ const wall = 2.4
 const foot = 6.5
 
 const tint = rgb(0.8, 0.95, 0.9)
+const foot_color = rgb(0.13, 0.04, 0.025)
 
 // The distance to the space inside, which is open at the top.
 fn to_inside(at: Vec2) -> F32 {
@@ -45,9 +46,10 @@ pub inline fn contents_at(jar: Vessel, shapes: Shapes, at: Vec2, blur: F32) -> R
   bent = jar.origin + at + vec2(9 * across.powi(5), 2 * across * across + 2 * thread(at))
   empty = room.color_at(bent, jar.time, 1) * tint * 0.85 + 0.008
 
-  // The glass takes on the color of the liquid behind it, and the foot mirrors it.
-  dressing = liquid.color_at(jar.shape_at(shapes, vec2(at.x, at.y.abs())), at, blur)
-  in_glass = empty * 0.25 + dressing * 0.5
+  // The glass takes on the color of the liquid behind it. The foot gets only an even tint, since a
+  // droplet that showed there would seem to be leaking out.
+  dressing = liquid.color_at(jar.shape_at(shapes, at), at, blur)
+  in_glass = empty * 0.25 + dressing.mix(foot_color, smoothstep(10, 5, at.y)) * 0.5
   below_surface = jar.surface(at.x) - at.y.abs()
   translucent = dressing * (0.86 + 2 * empty.g)
   lit = translucent.mix(dressing * 1.3 + 0.22, smoothstep(1.1, 0.3, below_surface))
