@@ -860,3 +860,19 @@ test "no droplet shows in the glass's foot" {
   expect inside.any(is_oil) and inside.any(is_vinegar)
   expect (foot.max() else 255) - (foot.min() else 0) < 25
 }
+
+test "droplets that are too small for an outline show as faint specks" {
+  set_time_limit(20m)
+  tab = open_with_specks()
+  look(tab, frames: 8)
+  var specks = 0
+  for x in 24..72 by 4 {
+    line = colors_up(tab, 0, F64(x) + 0.5, 10, 110)
+    for k in 2..line.size - 2 {
+      is_faint = 70 < line[k].g < 130
+      if is_faint and line[k - 2].g < 45 and line[k + 2].g < 45 { specks += 1 }
+    }
+  }
+
+  expect specks >= 6
+}

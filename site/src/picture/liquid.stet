@@ -38,7 +38,8 @@ pub fn color_at(shape: Shape, at: Vec2, blur: F32) -> Rgb {
   across = at.x / (grid.columns / 2) - 1
   glow = exp(-3 * (across - 0.25).powi(2)) * (0.55 + 0.45 * saturate(at.y / 70))
   is_oil = smoothstep(-0.18, 0.18, (shape.inside - edge) / blur)
-  clear = vinegar_at(shape, glow).mix(oil_at(shape, glow), is_oil)
+  flecked = vinegar_at(shape, glow).mix(oil_color, 0.4 * smoothstep(0.2, 0.55, shape.speck))
+  clear = flecked.mix(oil_at(shape, glow), is_oil)
   liquid = clear.mix(paste_color * (0.6 + 0.4 * glow), specks(shape.haze, at, blur))
   coated = liquid.mix(coat_color * (0.7 + 0.3 * glow), coating(shape, blur))
   (coated + white * (glint(shape.tilt) * is_oil)) * (1 - 0.5 * across.powi(8))

@@ -15,16 +15,16 @@ pub const edge = 0.42
 
 // `inside` passes `edge` at a droplet's edge. `tilt` points outward, and is about 1 long there.
 // `coat` is how much of the nearby border is coated, and `haze` is how many loose grains there are
-// to a cell.
-pub data Shape { inside: F32, tilt: Vec2, coat: F32, haze: F32 }
+// to a cell. `speck` rises to 1 at each cell of a droplet that's too small to have an outline.
+pub data Shape { inside: F32, tilt: Vec2, coat: F32, haze: F32, speck: F32 }
 
 pub type Shapes { outlines: Texture, haze: Texture }
 
 // `at` is in the jar's own cells.
 pub inline fn Shapes.at(self, jar: F32, at: Vec2) -> Shape {
   uv = (at + vec2(grid.margin, grid.margin + jar * grid.height)) / vec2(sheet_width, sheet_height)
-  outline = @outlines.sample(uv)
-  Shape { inside: outline.r, tilt: outline.gb(), coat: outline.a, haze: @haze.sample(uv).r }
+  (outline, fine) = (@outlines.sample(uv), @haze.sample(uv))
+  Shape { inside: outline.r, tilt: outline.gb(), coat: outline.a, haze: fine.r, speck: fine.g }
 }
 
 // Each frame is blended with the last. `haste` has the new one's share, for each jar.
@@ -55,8 +55,11 @@ pub fn Shapes.of(edit frame: Frame, sheet: Sheet, haste: [F32; jar_count]) -> Sh
 
   haze = frame.render_to_persistent_texture(1, sheet_width, sheet_height, (edit pass, before) => {
     pass.fill_with_alpha(:replace, pixel => {
-      now = haze_at(sheet, i32.wrap(pixel.column()), i32.wrap(pixel.row()))
-      rgba(mix(before.sample(pixel.uv).r, now, haste[jar_at(pixel.uv)]), 0, 0, 1)
+      (x, y) = (i32.wrap(pixel.column()), i32.wrap(pixel.row()))
+      grains = mix(before.sample(pixel.uv).r, haze_at(sheet, x, y), haste[jar_at(pixel.uv)])
+
+      // A speck never keeps still, so blending it with the last frame would rub it out.
+      rgba(grains, if is_speck(sheet, x, y) { 1 } else { 0 }, 0, 1)
     })
   })
 
@@ -81,6 +84,23 @@ fn haze_at(sheet: Sheet, x: i32, y: i32) -> F32 {
   }
 
   grains / total
+}
+
+// Blurring can leave nothing of a droplet that has no more cells than this.
+const largest_speck = 8
+
+fn is_speck(sheet: Sheet, x: i32, y: i32) -> Bool {
+  cell = sheet.at(x, y)
+  if not cell.is_oil() { return false }
+
+  var cells: F32 = 0
+  for dy in i32(-4)..=4 {
+    for dx in i32(-4)..=4 {
+      if sheet.at(x +% dx, y +% dy).content() == cell.content() { cells += 1 }
+    }
+  }
+
+  cells <= largest_speck
 }
 
 // What one cell knows of the nearest droplet, whose number is 0 if there's none nearby.
