@@ -27,6 +27,24 @@ pub data Lane { series: Series, outcome: Outcome? = none, rested: Size = 0 }
 pub fn Lane.new(recipe: Recipe) -> Lane { Lane { series: Series { recipe, outcomes: [] } } }
 
 pub fn Lane.after_step(take self, jar: Glance) -> Lane {
+  spec is_open = old @outcome is none and jar.has_had_routine
+
+  // A result is for good, and there's none until the jar has had its whole routine.
+  claim result.series == old @series
+  claim if not is_open { result == old self }
+  claim if is_open { result.rested == old @rested + 1 }
+
+  // Only a Standard final time counts as separating, and only a running clock runs out of time.
+  claim if is_open {
+    match jar.stopwatch {
+      :running(time) => result.outcome
+        == if time >= 180 * 60 { some(Outcome.out_of_time) } else { none }
+      :stopped(time) if jar.final_kind == :standard =>
+        result.outcome is some(:separated(kept)) and kept == time
+      else => result.outcome == if old @rested >= 3 * 60 { some(Outcome.unblended) } else { none }
+    }
+  }
+
   if @outcome is not none or not jar.has_had_routine { return self }
   @outcome = match jar.stopwatch {
     :running(time) => if time >= time_limit * steps_per_second { :out_of_time } else { none }

@@ -19,8 +19,21 @@ pub type Objection =
   | needs_vinegar(JarIndex)
   | alike(JarIndex, JarIndex)
 
+// At least two jars are in, each with oil and vinegar, and no two are alike.
+pub spec fn Plan.is_sound(self) -> Bool {
+  @choices.count(choice => choice.is_in) >= 2 and every jar, choice in @choices {
+    if choice.is_in {
+      choice.recipe.oil > 0 and choice.recipe.vinegar > 0 and every other in 0..jar {
+        not @choices[other].is_in or @choices[other].recipe != choice.recipe
+      }
+    }
+  }
+}
+
 // Why the plan can't be started, if it can't.
 pub fn Plan.objection(self) -> Objection? {
+  claim (result is none) == @is_sound()
+
   if @choices.count(choice => choice.is_in) < 2 { return :too_few_jars }
   for jar, choice in @choices {
     if not choice.is_in { continue }
