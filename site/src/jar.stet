@@ -66,6 +66,7 @@ pub fn Jar.new(recipe: Recipe, seed: u32) -> Jar {
   claim result.recipe == recipe and result.mix.amounts == recipe.amounts()
   claim result.stopwatch == :unset and result.stream is none
   claim result.census.describes(result.mix)
+  claim result.whisking == Whisking {}
 
   var mix = layered(recipe)
   census = Census.of(edit mix)

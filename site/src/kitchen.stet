@@ -9,6 +9,7 @@ import ./notebook { Entry, Notebook, Trial }
 import ./reading { Reading }
 import ./recipe { Ingredient, Recipe }
 import ./rules/grid
+import ./rules/whisking { Whisking }
 import ./snapshot { Cell, Snapshot }
 import ./whisk { Whisk }
 
@@ -46,6 +47,10 @@ pub unique type Kitchen {
   claim every jar in @jars {
     jar.has_its_recipe() or jar.stopwatch is :unset | :stirred(none) | :running(0)
   }
+  // Until a comparison ends, each chosen jar holds exactly its recipe.
+  claim every index, jar in @jars {
+    if @entered_in(index) is some(recipe) { jar.recipe == recipe and jar.has_its_recipe() }
+  }
 
 // At first the recipes differ only in their mustard.
 export fn Kitchen.new() -> Kitchen {
@@ -66,19 +71,69 @@ fn Kitchen.entered_in(self, index: JarIndex) -> Recipe? { @comparison?.recipe_in
 
 fn Kitchen.is_free(self, index: JarIndex) -> Bool { @entered_in(index) is none }
 
-// Each batch's dice come from the time, so that no round replays another.
-fn Kitchen.begin_round(edit self) {
-  for index in 0..jar_count {
-    recipe = @entered_in(index) else continue
-    @jars[index] = Jar(recipe, u32.wrap(@age + index))
-    @jars[index].start_whisking()
+// The jar holds just this recipe and has no time, and its routine is about to begin.
+spec fn is_fresh_batch(jar: Jar, recipe: Recipe) -> Bool {
+  jar.recipe == recipe
+    and jar.has_its_recipe()
+    and jar.unmeasured_oil() == 0
+    and jar.stopwatch == :unset
+    and identical(jar.whisk, Whisk.for_routine())
+    and jar.whisking == Whisking { last: :custom, is_on_course: true }
+}
+
+// Each batch's dice come from the kitchen's age, so that no round replays another.
+fn begin_round(edit jars: List<Jar>, comparison: Comparison, age: Int) {
+  require jars.size == jar_count
+  claim jars.size == jar_count
+  claim every index, jar in jars {
+    match comparison.recipe_in(index) {
+      some(recipe) => is_fresh_batch(jar, recipe)
+      none => identical(jar, old jars[index])
+    }
+  }
+
+  for index, edit jar in jars {
+    recipe = comparison.recipe_in(index) else continue
+    jar = Jar(recipe, u32.wrap(age + index))
+    jar.start_whisking()
   }
 }
 
 export fn Kitchen.obey(edit self, order: Order) {
-  // An order changes what a jar holds only if it's to add to that jar, or to empty it.
+  spec starts = order is :compare(plan) and plan.is_sound() and not old @is_comparing()
+
+  // No order touches a jar that's taking part in a comparison.
   claim every index, before in old @jars {
-    (order is :add(chosen, _) | :empty(chosen) and chosen == index)
+    (old self).is_free(index) or identical(@jars[index], before)
+  }
+
+  // A sound plan starts unless a comparison is under way, and replaces just the chosen jars.
+  claim if order is :compare(plan) and starts {
+    @comparison is some(latest) and latest.has_just_begun(plan)
+  }
+
+  claim if order is :compare(plan) {
+    every index, choice in plan.choices {
+      if starts and choice.is_in {
+        is_fresh_batch(@jars[index], choice.recipe)
+      } else {
+        identical(@jars[index], old @jars[index])
+      }
+    }
+  }
+
+  // Only Start and Stop change a comparison. Stop leaves its table and the jars as they are.
+  claim starts or order == :stop or @comparison == old @comparison
+  claim if order == :stop {
+    not @is_comparing()
+      and @comparison?.lanes == (old @comparison)?.lanes
+      and identical(@jars, old @jars)
+  }
+
+  // Any other order changes what a jar holds only if it's to add to that jar, or to empty it.
+  claim every index, before in old @jars {
+    starts
+      or (order is :add(chosen, _) | :empty(chosen) and chosen == index)
       or (@jars[index].mix.amounts == before.mix.amounts and @jars[index].recipe == before.recipe)
   }
 
@@ -87,20 +142,22 @@ export fn Kitchen.obey(edit self, order: Order) {
     every index, before in old @jars { index == chosen or identical(@jars[index], before) }
   }
 
-  claim if order is :add(chosen, ingredient) {
+  claim if order is :add(chosen, ingredient) and @is_free(chosen) {
     @jars[chosen].was_offered(ingredient, old @jars[chosen])
   }
 
-  claim if order is :empty(chosen) { @jars[chosen].is_bare() }
+  claim if order is :empty(chosen) and @is_free(chosen) { @jars[chosen].is_bare() }
 
   // Every whisk that's called starts alike, whatever it was doing.
   claim every index, jar in @jars {
-    if order == :whisk_all or order == :whisk(index) { identical(jar.whisk, Whisk.for_routine()) }
+    if (order == :whisk_all or order == :whisk(index)) and @is_free(index) {
+      identical(jar.whisk, Whisk.for_routine())
+    }
   }
 
   // A routine is only on course for a Standard time if the whole recipe is in the jar at its call.
   claim every index, jar in @jars {
-    if order == :whisk_all or order == :whisk(index) {
+    if (order == :whisk_all or order == :whisk(index)) and @is_free(index) {
       jar.whisking == (old @jars[index].whisking).after_call(jar.has_its_recipe())
     }
   }
@@ -112,9 +169,10 @@ export fn Kitchen.obey(edit self, order: Order) {
     }
   }
 
-  // Only emptying a jar changes its census, or when its next one is due.
+  // Only emptying a jar, or a fresh batch, changes its census or when its next one is due.
   claim every index, before in old @jars {
-    order == :empty(index)
+    starts
+      or order == :empty(index)
       or (@jars[index].census == before.census and @jars[index].census_age() == before.census_age())
   }
 
@@ -124,16 +182,17 @@ export fn Kitchen.obey(edit self, order: Order) {
   @idle_steps = 0
   if order is :whisk(index) | :add(index, _) | :empty(index) and not @is_free(index) { return }
   match order {
-    :whisk_all => for index in 0..jar_count {
-      if @is_free(index) { @jars[index].start_whisking() }
+    :whisk_all => for index, edit jar in @jars {
+      if @comparison?.recipe_in(index) is none { jar.start_whisking() }
     }
     :whisk(index) => @jars[index].start_whisking()
     :add(index, ingredient) => @jars[index].add_spoonful(ingredient)
     :empty(index) =>
       @jars[index] = Jar(Recipe { oil: 0, vinegar: 0, mustard: 0 }, u32.wrap(@age + index))
     :compare(plan) => if plan.objection() is none and not @is_comparing() {
-      @comparison = Comparison(plan)
-      @begin_round()
+      first = Comparison(plan)
+      begin_round(edit @jars, first, @age)
+      @comparison = first
     }
     :stop => if edit @comparison is some(latest) { latest.stop() }
   }
@@ -150,16 +209,74 @@ spec fn ended_trial(before: Jar, after: Jar) -> [Trial] {
 
 // `is_studied` says that the cook is looking at the results, with the magnifier or the notebook.
 export fn Kitchen.step(edit self, hand: Hand?, is_studied: Bool = false) {
-  spec is_round_due = not is_studied and old @idle_steps >= 25 * 60
+  spec begins_round = old @comparison is some(latest) and latest.is_round_due(is_studied)
 
-  // No routine begins while the cook is studying, and the wait for a round then starts afresh.
-  claim if is_studied {
+  // The jars take one step, from where they were or else from a round's fresh batches. No hand
+  // reaches a jar that's taking part, and studying or a comparison holds off the automatic round.
+  claim Kitchen.step_jars.calls.size == 1
+  claim before Kitchen.step_jars(start, grip, is_held_off) {
+    is_held_off == (is_studied or (old self).is_comparing())
+      and identical(
+        grip,
+        if hand is some(held) and (old self).is_free(held.jar) { hand } else { none },
+      )
+      and start.idle_steps == old @idle_steps
+      and start.notebook.trials == old @notebook.trials
+      and every index, jar in start.jars {
+        match (old self).entered_in(index) {
+          some(recipe) if begins_round => is_fresh_batch(jar, recipe)
+          else => identical(jar, old @jars[index])
+        }
+      }
+  }
+
+  claim every Kitchen.step_jars(end) returned _ {
+    identical(@jars, end.jars)
+      and @notebook.trials == end.notebook.trials
+      and @idle_steps == end.idle_steps
+  }
+
+  // A comparison takes its results from its own jars, and only its last round ends it.
+  claim match (old @comparison, @comparison) {
+    (some(before), some(now)) => now.has_results_from(before, @jars.map(Glance.of))
+      and now.rounds == before.rounds
+      and (now.stage == :ended) == (before.stage == :ended or now.finished == now.rounds)
+      and (before.stage != :ended or now == before)
+    (none, none) => true
+    else => false
+  }
+
+  // Until the next round is due, the wait goes on, and studying starts it afresh.
+  claim if old @comparison is some(before)
+      and before.stage is :waiting(steps)
+      and not begins_round {
+    @comparison?.stage is some(:waiting(next)) and next == if is_studied { 0 } else { steps + 1 }
+  }
+
+  if edit @comparison is some(latest) and latest.begin_round_if_due(is_studied) {
+    begin_round(edit @jars, latest, @age)
+  }
+
+  grip = if hand is some(held) and @is_free(held.jar) { hand } else { none }
+  @step_jars(grip, is_studied or @is_comparing())
+  if edit @comparison is some(latest) { latest.step(@jars.map(Glance.of), is_studied) }
+}
+
+// `is_held_off` keeps the automatic round away.
+fn Kitchen.step_jars(edit self, hand: Hand?, is_held_off: Bool) {
+  proved require is_held_off or not @is_comparing()
+  spec is_round_due = not is_held_off and old @idle_steps >= 25 * 60
+
+  // No routine begins while the automatic round is held off, and the wait then starts afresh.
+  claim if is_held_off {
     every index, jar in @jars {
       jar.whisk.routine_left <= old @jars[index].whisk.routine_left
     }
   }
 
-  claim @idle_steps <= if is_studied { 0 } else { max(old @idle_steps + 1, 0) }
+  claim @idle_steps <= if is_held_off { 0 } else { max(old @idle_steps + 1, 0) }
+
+  claim @comparison == old @comparison
 
   // Once a jar has its recipe, it keeps exactly that, wherever the hand goes.
   claim every index, before in old @jars {
@@ -225,9 +342,7 @@ export fn Kitchen.step(edit self, hand: Hand?, is_studied: Bool = false) {
     identical(jar.whisk, start.after_step(grip, jar.depth()))
   }
 
-  if @idle_steps >= patience and not is_studied { @obey(:whisk_all) }
-  if edit @comparison is some(latest) and latest.begin_round_if_due(is_studied) { @begin_round() }
-  grip = if hand is some(held) and @is_free(held.jar) { hand } else { none }
+  if @idle_steps >= patience and not is_held_off { @obey(:whisk_all) }
   @age += 1
   for index, edit jar in @jars {
     invariant @notebook.trials
@@ -236,17 +351,15 @@ export fn Kitchen.step(edit self, hand: Hand?, is_studied: Bool = false) {
 
     jar.pour()
     was_running = jar.stopwatch is :running(_)
-    jar.step(if grip is some(held) and held.jar == index { held.at } else { none })
+    jar.step(if hand is some(held) and held.jar == index { held.at } else { none })
     if was_running and jar.stopwatch is :stopped(time) {
       @notebook.record(jar.recipe, jar.final_kind, time)
     }
   }
 
-  is_busy = @is_comparing()
-    or hand is not none
-    or @jars.any(jar => jar.stopwatch is :running(_) or jar.stream is not none)
-  @idle_steps = if is_busy or is_studied { 0 } else { @idle_steps + 1 }
-  if edit @comparison is some(latest) { latest.step(@jars.map(Glance.of), is_studied) }
+  is_busy =
+    hand is not none or @jars.any(jar => jar.stopwatch is :running(_) or jar.stream is not none)
+  @idle_steps = if is_busy or is_held_off { 0 } else { @idle_steps + 1 }
 }
 
 export fn Kitchen.steps_taken(self) -> Int { @age }

@@ -58,6 +58,9 @@ pub fn Comparison.new(plan: Plan) -> Comparison {
 
 // The recipe that a jar is kept for, until the comparison ends.
 pub fn Comparison.recipe_in(self, jar: JarIndex) -> Recipe? {
+  claim (result is none) == (@stage == :ended or @lanes[jar] is none)
+  claim if result is some(recipe) { @lanes[jar] is some(lane) and lane.series.recipe == recipe }
+
   if @stage == :ended { none } else { @lanes[jar]?.series.recipe }
 }
 

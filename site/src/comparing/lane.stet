@@ -13,6 +13,11 @@ const grace = 3 * steps_per_second
 pub data Glance { stopwatch: Stopwatch, final_kind: Kind, has_had_routine: Bool }
 
 pub fn Glance.of(jar: Jar) -> Glance {
+  claim result.stopwatch == jar.stopwatch and result.final_kind == jar.final_kind
+
+  // Only the end of a whole, untouched routine makes a jar's whisking Standard.
+  claim result.has_had_routine == (jar.whisking.last == :standard)
+
   Glance {
     stopwatch: jar.stopwatch,
     final_kind: jar.final_kind,
