@@ -35,6 +35,42 @@ fn Series.beats(self, other: Series) -> Bool {
   6 * longer >= 5 * @outcomes.size * other.outcomes.size
 }
 
+// A recipe is only ever beaten by one whose typical result is longer. So recipes can't beat each
+// other in a ring, and one that looks best in the table is never called a loser.
+pub proof fn winner_looks_longer(winner: Series, loser: Series) {
+  require 3 <= winner.outcomes.size <= 5 and loser.outcomes.size == winner.outcomes.size
+  require outlasts(winner, loser)
+  claim (winner.typical()?.seconds() else 0) > (loser.typical()?.seconds() else 0)
+
+  // Otherwise its shorter half would gain nothing on the loser's longer half, which is a quarter of
+  // the pairs.
+  (own, theirs) = (winner.outcomes, loser.outcomes)
+  (middle, their_middle) = (winner.typical()?.seconds() else 0, loser.typical()?.seconds() else 0)
+  if middle <= their_middle {
+    pairs_not_won(own, theirs, middle, their_middle)
+    shorter = own.count(one => one.seconds() <= middle)
+    longer = theirs.count(one => one.seconds() >= their_middle)
+    prove 2 * shorter >= own.size and 2 * longer >= own.size
+    prove 4 * shorter * longer >= own.size * own.size
+  }
+}
+
+proof fn pairs_not_won(own: [Outcome], theirs: [Outcome], low: Int, high: Int) {
+  require low <= high
+  claim own.sum(won => theirs.count(lost => lost.seconds() < won.seconds()))
+      + own.count(one => one.seconds() <= low) * theirs.count(one => one.seconds() >= high)
+    <= own.size * theirs.size
+
+  if own.size > 0 {
+    pairs_not_won(own[1..], theirs, low, high)
+    prove if own[0].seconds() <= low {
+      theirs.count(lost => lost.seconds() < own[0].seconds())
+          + theirs.count(one => one.seconds() >= high)
+        <= theirs.size
+    }
+  }
+}
+
 pub fn Verdict.of(table: [Series]) -> Verdict {
   spec left = table.filter(series => not table.any(other => outlasts(other, series)))
 
