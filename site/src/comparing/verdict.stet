@@ -61,14 +61,7 @@ proof fn pairs_not_won(own: [Outcome], theirs: [Outcome], low: Int, high: Int) {
       + own.count(one => one.seconds() <= low) * theirs.count(one => one.seconds() >= high)
     <= own.size * theirs.size
 
-  if own.size > 0 {
-    pairs_not_won(own[1..], theirs, low, high)
-    prove if own[0].seconds() <= low {
-      theirs.count(lost => lost.seconds() < own[0].seconds())
-          + theirs.count(one => one.seconds() >= high)
-        <= theirs.size
-    }
-  }
+  if own.size > 0 { pairs_not_won(own[1..], theirs, low, high) }
 }
 
 pub fn Verdict.of(table: [Series]) -> Verdict {
