@@ -83,7 +83,13 @@ view TopBar(on.compare) {
       </button>
       <button
         class="primary"
-        data-tip="Every jar gets the same strokes."
+        data-tip={
+          if session.is_comparing {
+            "The jars that are left out get the same strokes."
+          } else {
+            "Every jar gets the same strokes."
+          }
+        }
         on.click={session.give(:whisk_all)}
       >
         <Icon name={icons.tornado}/>"Whisk all"
