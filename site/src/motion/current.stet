@@ -97,6 +97,9 @@ fn Current.apply(edit self, forces: [Vec2]) {
 pub fn Current.step(edit self, liquid: Dressing) {
   full_rows = liquid.amounts.liquid() / grid.columns
   @depth = full_rows / spacing * spacing
+
+  // If the level has dropped, what's left at the new surface would drive a current for ever.
+  @stream[@depth / spacing * across..].fill(0)
   @drift()
   @apply(List.filled_by(node_count, node => vec2(0, buoyancy * oil_share(liquid, node))))
   @find_stream()

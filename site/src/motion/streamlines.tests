@@ -37,3 +37,16 @@ test "level layers make no current" {
   drift(edit mix, 30, none)
   expect mix.contents == before
 }
+
+test "a current dies down after the level has dropped" {
+  var flow = Current()
+  (deep, shallow) = (painted(80, (_, _) => vinegar), painted(40, (_, _) => vinegar))
+  for _ in 0..30 {
+    flow.stir(Stir { at: vec2(44, 50), radius: 16, velocity: vec2(2, 0) })
+    flow.step(deep)
+  }
+
+  expect flow.stream_along(36).any(value => value.abs() > 5)
+  for _ in 0..600 { flow.step(shallow) }
+  expect flow.stream_along(36).all(value => value.abs() < 0.01)
+}
