@@ -27,7 +27,7 @@ pub fn Amounts.fit_in(self, limit: Amounts) -> Bool {
 }
 
 // A grain of mustard is either in a cell's coat, or `loose` in its liquid. `amounts` is all that
-// has been put in.
+// has been put in and not taken out.
 pub type Dressing {
   pub readonly contents: List<Content>,
   pub readonly coats: List<Coat>,
@@ -35,7 +35,7 @@ pub type Dressing {
   pub readonly amounts: Amounts = Amounts {},
 }
   claim @contents.size == cell_count and @coats.size == cell_count and @loose.size == cell_count
-  // The cells always hold exactly what was put in.
+  // The cells always hold exactly what was put in and not taken out.
   claim @contents.count(is_oil) == @amounts.oil
   claim @contents.count(content => content == vinegar) == @amounts.vinegar
   claim @coats.sum(coat => Int(coat)) + @loose.sum(grains => Int(grains)) == @amounts.mustard
@@ -90,6 +90,17 @@ pub fn Dressing.add_grain(edit self, at: Place) {
 
   @loose[at] += 1
   @amounts.mustard += 1
+}
+
+// ## Taking them out
+
+pub fn Dressing.remove_grains(edit self, at: Place, grains: u16) {
+  require grains <= @loose[at]
+  claim @amounts == Amounts { ..old @amounts, mustard: @amounts.mustard }
+  claim @amounts.mustard == old @amounts.mustard - grains
+
+  @loose[at] -= grains
+  @amounts.mustard -= grains
 }
 
 // ## Moving them about
