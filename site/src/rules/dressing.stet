@@ -94,6 +94,17 @@ pub fn Dressing.add_grain(edit self, at: Place) {
 
 // ## Taking them out
 
+// The cell's mustard has to go first.
+pub fn Dressing.remove_liquid(edit self, at: Place) {
+  require @has_liquid(at) and @coats[at] == 0 and @loose[at] == 0
+  claim @amounts.oil == old @amounts.oil - Int(is_oil(old @contents[at]))
+  claim @amounts.vinegar == old @amounts.vinegar - Int(old @contents[at] == vinegar)
+  claim @amounts.mustard == old @amounts.mustard
+
+  if @contents[at] == vinegar { @amounts.vinegar -= 1 } else { @amounts.oil -= 1 }
+  @contents[at] = nothing
+}
+
 pub fn Dressing.remove_grains(edit self, at: Place, grains: u16) {
   require grains <= @loose[at]
   claim @amounts == Amounts { ..old @amounts, mustard: @amounts.mustard }
@@ -105,9 +116,24 @@ pub fn Dressing.remove_grains(edit self, at: Place, grains: u16) {
 
 // ## Moving them about
 
-// Two neighbors trade places, each with its mustard. This is the only way that liquid ever moves.
 pub fn Dressing.swap(edit self, a: Place, b: Place) {
-  require grid.are_neighbors(a, b) and @has_liquid(a) and @has_liquid(b)
+  require @has_liquid(a) and @has_liquid(b)
+  claim @amounts == old @amounts
+
+  @trade(a, b)
+}
+
+// One of these cells is a gap, and the liquid in the other runs into it.
+pub fn Dressing.fill_gap(edit self, a: Place, b: Place) {
+  require @has_liquid(a) != @has_liquid(b)
+  claim @amounts == old @amounts
+
+  @trade(a, b)
+}
+
+// Two neighbors trade places, each with its mustard. This is the only way that liquid ever moves.
+fn Dressing.trade(edit self, a: Place, b: Place) {
+  require grid.are_neighbors(a, b)
   claim @amounts == old @amounts
 
   @contents.swap(a, b)
