@@ -6,6 +6,7 @@ import ./motion/joining
 import ./motion/mustard
 import ./motion/pouring { Stream }
 import ./motion/settling
+import ./motion/skimming
 import ./motion/streamlines
 import ./motion/tearing
 import ./recipe { Ingredient, Recipe }
@@ -123,6 +124,31 @@ pub fn Jar.add_spoonful(edit self, ingredient: Ingredient) {
 
   richer = @recipe.with_more(ingredient) else return
   (@recipe, @stopwatch, @whisking) = (richer, :unset, Whisking {})
+}
+
+// What's still to be poured is called off first, and the rest of the spoonful leaves at once.
+pub fn Jar.take_spoonful(edit self, ingredient: Ingredient) {
+  poorer = @recipe.with_less(ingredient) else return
+  wanted = poorer.amounts()
+  surplus = -pouring.lacking(@mix.amounts, wanted, ingredient)
+  if surplus > 0 {
+    // Mustard needs a row of liquid to lie in, which may have to come from what's on its way.
+    if ingredient != :mustard and poorer.mustard > 0 {
+      other: Ingredient = if ingredient == :oil { :vinegar } else { :oil }
+      while @mix.amounts.liquid() - surplus < grid.columns {
+        pouring.land(edit @mix, other, wanted, edit @dice)
+      }
+    }
+
+    skimming.take_out(edit @mix, ingredient, surplus)
+    @census = Census.of(edit @mix)
+  }
+
+  if @stream is some(stream) and pouring.lacking(@mix.amounts, wanted, stream.ingredient) == 0 {
+    @stream = none
+  }
+
+  (@recipe, @stopwatch, @whisking) = (poorer, :unset, Whisking {})
 }
 
 // Pours in a little more of whatever the recipe still calls for.

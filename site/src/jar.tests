@@ -110,7 +110,7 @@ test "a jar that has stood for 16 days carries on" {
   expect counted(jar.mix) == jar.recipe.amounts() and jar.census.is_separated()
 }
 
-type Act = add(Ingredient) | whisk | hold(x: i8, y: i8) | rest
+type Act = add(Ingredient) | take_out(Ingredient) | whisk | hold(x: i8, y: i8) | rest
 type Acts = List<Act> where it.size <= 8
 
 // The kitchen steps a jar in the same way.
@@ -123,6 +123,7 @@ fn run(edit jar: Jar, steps: Int, hand: Vec2? = none) {
 
 fn perform(edit jar: Jar, act: Act) {
   if act is :add(ingredient) { jar.add_spoonful(ingredient) }
+  if act is :take_out(ingredient) { jar.take_spoonful(ingredient) }
   if act is :whisk { jar.start_whisking() }
   run(edit jar, 20, hand: if act is :hold(x, y) { vec2(F32(x), F32(y)) } else { none })
 }
@@ -154,4 +155,28 @@ test "without vinegar, oil has no borders for a whisk to tear or mustard to coat
     perform(edit jar, act)
     expect jar.census.sizes.size <= 1 and jar.mix.coats.all(coat => coat == 0)
   }
+}
+
+// A click is a plus or a minus, and then a wait of up to a second.
+type Clicks = List<(Bool, Ingredient, u8)> where it.size <= 12
+
+test "quick pluses and minuses in a whisked jar leave exactly its recipe, lying level" (
+  clicks: Clicks,
+  seed: u32,
+) {
+  set_time_limit(20m)
+  var jar = Jar(Recipe { oil: 1, vinegar: 1, mustard: 1 }, seed)
+  jar.start_whisking()
+  for (is_plus, ingredient, steps) in clicks {
+    if is_plus { jar.add_spoonful(ingredient) } else { jar.take_spoonful(ingredient) }
+    expect counted(jar.mix).fit_in(jar.recipe.amounts())
+    run(edit jar, steps % 4 * 20)
+  }
+
+  for _ in 0..2 * clicks.size * steps_per_second {
+    if jar.mix.amounts != jar.recipe.amounts() { run(edit jar, 1) }
+  }
+
+  expect counted(jar.mix) == jar.recipe.amounts() and jar.stream is none
+  for k in 0..jar.mix.amounts.liquid() { expect jar.mix.has_liquid(grid.nth_place(k)) }
 }

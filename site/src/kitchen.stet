@@ -28,6 +28,7 @@ pub type Order =
   | whisk_all
   | whisk(JarIndex)
   | add(JarIndex, Ingredient)
+  | take_out(JarIndex, Ingredient)
   | empty(JarIndex)
   | compare(Plan)
   | stop
@@ -71,6 +72,10 @@ fn Kitchen.entered_in(self, index: JarIndex) -> Recipe? { @comparison?.recipe_in
 
 fn Kitchen.is_free(self, index: JarIndex) -> Bool { @entered_in(index) is none }
 
+fn Kitchen.can_spare(self, index: JarIndex, ingredient: Ingredient) -> Bool {
+  @is_free(index) and @jars[index].recipe.with_less(ingredient) is not none
+}
+
 // The jar holds just this recipe and has no time, and its routine is about to begin.
 spec fn is_fresh_batch(jar: Jar, recipe: Recipe) -> Bool {
   jar.recipe == recipe
@@ -101,6 +106,7 @@ fn begin_round(edit jars: List<Jar>, comparison: Comparison, age: Int) {
 
 export fn Kitchen.obey(edit self, order: Order) {
   spec starts = order is :compare(plan) and plan.is_sound() and not old @is_comparing()
+  spec is_refused_minus = order is :take_out(chosen, one) and not (old self).can_spare(chosen, one)
 
   // No order touches a jar that's taking part in a comparison.
   claim every index, before in old @jars {
@@ -130,15 +136,15 @@ export fn Kitchen.obey(edit self, order: Order) {
       and identical(@jars, old @jars)
   }
 
-  // Any other order changes what a jar holds only if it's to add to that jar, or to empty it.
+  // Any other order changes what a jar holds only if it's to add to it, take from it or empty it.
   claim every index, before in old @jars {
     starts
-      or (order is :add(chosen, _) | :empty(chosen) and chosen == index)
+      or (order is :add(chosen, _) | :take_out(chosen, _) | :empty(chosen) and chosen == index)
       or (@jars[index].mix.amounts == before.mix.amounts and @jars[index].recipe == before.recipe)
   }
 
   // An order for one jar doesn't touch the others.
-  claim if order is :whisk(chosen) | :add(chosen, _) | :empty(chosen) {
+  claim if order is :whisk(chosen) | :add(chosen, _) | :take_out(chosen, _) | :empty(chosen) {
     every index, before in old @jars { index == chosen or identical(@jars[index], before) }
   }
 
@@ -169,16 +175,20 @@ export fn Kitchen.obey(edit self, order: Order) {
     }
   }
 
-  // Only emptying a jar, or a fresh batch, changes its census or when its next one is due.
+  // Only emptying a jar, or a fresh batch, changes when its next census is due. Only those and a
+  // minus change its census.
   claim every index, before in old @jars {
     starts
       or order == :empty(index)
-      or (@jars[index].census == before.census and @jars[index].census_age() == before.census_age())
+      or (@jars[index].census_age() == before.census_age()
+        and (@jars[index].census == before.census
+          or (order is :take_out(chosen, _) and chosen == index)))
   }
 
   claim @notebook.trials == old @notebook.trials
-  claim @idle_steps == 0
+  claim if is_refused_minus { identical(self, old self) } else { @idle_steps == 0 }
 
+  if order is :take_out(index, ingredient) and not @can_spare(index, ingredient) { return }
   @idle_steps = 0
   if order is :whisk(index) | :add(index, _) | :empty(index) and not @is_free(index) { return }
   match order {
@@ -187,6 +197,7 @@ export fn Kitchen.obey(edit self, order: Order) {
     }
     :whisk(index) => @jars[index].start_whisking()
     :add(index, ingredient) => @jars[index].add_spoonful(ingredient)
+    :take_out(index, ingredient) => @jars[index].take_spoonful(ingredient)
     :empty(index) =>
       @jars[index] = Jar(Recipe { oil: 0, vinegar: 0, mustard: 0 }, u32.wrap(@age + index))
     :compare(plan) => if plan.objection() is none and not @is_comparing() {

@@ -111,6 +111,7 @@ fn meddle(edit kitchen: Kitchen) {
   for jar in 0..2 {
     run(edit kitchen, 20, hand: Hand { jar, at: vec2(44, 24) })
     for ingredient in Ingredient.all { kitchen.obey(:add(jar, ingredient)) }
+    kitchen.obey(:take_out(jar, :oil))
     kitchen.obey(:whisk(jar))
     kitchen.obey(:empty(jar))
   }

@@ -1,5 +1,6 @@
 // Which times can be compared. A time is Standard if the dressing's last whisking was the routine,
-// begun on the whole recipe and run to its end with nothing added and nobody taking hold.
+// begun on the whole recipe and run to its end with nothing added or taken out and nobody taking
+// hold.
 
 pub table Kind | label: Str {
   standard     | "Standard"
