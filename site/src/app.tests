@@ -652,8 +652,8 @@ test "Start ends a pause and keeps the chosen jars from the cook, until Stop" {
   expect [1, 2, 3, 4].filter(jar => tab.has_text(css(".jar:nth-of-type({jar})"), "comparing"))
     == [1, 2]
 
-  // An empty jar can't take mustard.
-  expect disabled_buttons(tab) == [5, 5, 1, 1]
+  // An empty jar can't take mustard, and has nothing to take out.
+  expect disabled_buttons(tab) == [8, 8, 4, 4]
   expect [0, 1, 2, 3].map(jar => takes_whisk(tab, jar, 44, 48)) == [false, false, true, true]
   tab.click("Compare")
   expect refusal(tab) == "A comparison is under way. Stop it, or wait for it to end."
@@ -664,7 +664,7 @@ test "Start ends a pause and keeps the chosen jars from the cook, until Stop" {
   wait(50ms)
   expect standing(tab) == "No verdict: stopped before three rounds were finished"
   expect tab.attribute("Pause", "aria-pressed") == "true" and not tab.is_visible("Stop")
-  expect disabled_buttons(tab) == [0, 0, 1, 1] and not tab.is_visible("comparing")
+  expect disabled_buttons(tab) == [1, 0, 4, 4] and not tab.is_visible("comparing")
   expect takes_whisk(tab, 0, 44, 48)
 }
 
@@ -775,7 +775,9 @@ test "on a phone, an open table fills with five rounds of four recipes, and hold
   verdict = standing(tab)
   expect verdict.ends_with("lasts longest") or verdict.starts_with("Too close to call between")
   tab.click("Close the results")
-  expect not tab.is_visible("Stop") and disabled_buttons(tab) == [0, 0, 0, 0]
+
+  // Each jar's minus for mustard is at zero.
+  expect not tab.is_visible("Stop") and disabled_buttons(tab) == [1, 1, 1, 1]
 
   // The table outlasts the jars.
   tab.click("Empty jar 1")
@@ -783,6 +785,97 @@ test "on a phone, an open table fills with five rounds of four recipes, and hold
   tab.click("Compare")
   expect tab.texts(css(".scores tbody :is(td, th)")).chunks(7).list() == cells
   expect tab.texts(css(".scores h2")) == [verdict]
+}
+
+// ## Taking a spoonful out
+
+fn enabled_minuses(tab: BrowserTab) -> List<Ingredient> {
+  Ingredient.all.filter(one => tab.is_enabled("Take {one.name} from jar 1"))
+}
+
+// The page obeys on its next frame.
+fn click_each(tab: BrowserTab, buttons: [Str]) {
+  for button in buttons {
+    tab.click(button)
+    wait(50ms)
+  }
+}
+
+test "a minus ends a pause, lowers its own jar's level, and clears its clock alone" {
+  set_time_limit(20m)
+  tab = open_kitchen()
+  for jar in [2, 4] { tab.click("Empty jar {jar}") }
+  expect wait_until_separated(tab) == "0:13"
+  click_each(tab, ["Pause", "Take oil from jar 1"])
+  expect tab.attribute("Pause", "aria-pressed") != "true"
+  expect card_amounts(tab) == ["3,4,0", "0,0,0", "4,4,2", "0,0,0"]
+  expect tab.texts(css(".clock"))[..3] == ["not timed", "not timed", "0:13"]
+
+  wait(2s)
+  look(tab, frames: 8)
+  expect is_oil(color_in(tab, 0, 60, 78)) and not colors_up(tab, 0, 60, 88, 96).any(is_oil)
+  expect colors_up(tab, 2, 60, 88, 96).any(is_oil)
+  expect notebook_rows(tab) == ["4 4 0 Standard 0:13 0:13 1"]
+}
+
+test "a minus is disabled at zero, and for the last liquid under mustard" {
+  set_time_limit(8m)
+  tab = open_kitchen()
+  for jar in 1..=4 { click_each(tab, ["Empty jar {jar}"]) }
+  click_each(tab, ["Add oil to jar 1"])
+  wait(900ms)
+  expect tab.texts(css(".verdict"))[0] == "Needs vinegar" and enabled_minuses(tab) == [:oil]
+  click_each(tab, ["Take oil from jar 1"])
+  expect tab.texts(css(".verdict"))[0] == "Empty" and enabled_minuses(tab) == []
+
+  click_each(tab, ["Add oil to jar 1", "Add mustard to jar 1"])
+  wait(4s)
+  expect card_amounts(tab)[0] == "1,0,1" and enabled_minuses(tab) == [:mustard]
+  click_each(tab, ["Take mustard from jar 1"])
+  expect card_amounts(tab)[0] == "1,0,0" and enabled_minuses(tab) == [:oil]
+  click_each(tab, ["Take oil from jar 1"])
+  expect tab.texts(css(".verdict"))[0] == "Empty" and enabled_minuses(tab) == []
+}
+
+test "the keyboard reaches a minus, which makes room in a full jar" {
+  set_time_limit(8m)
+  tab = open_kitchen()
+  click_each(tab, ["Add oil to jar 2", "Add oil to jar 2"])
+  pluses: List<Text> = ["Add oil to jar 2", "Add vinegar to jar 2"]
+  expect pluses.all(plus => tab.is_disabled(plus))
+
+  tab.focus("Take oil from jar 2")
+  for key in ["tab", "enter", "space", "tab", "tab", "enter"] {
+    tab.press(key)
+    wait(50ms)
+  }
+
+  expect card_amounts(tab) == ["4,4,0", "6,2,0", "4,4,2", "4,4,4"]
+  expect pluses.all(plus => tab.is_enabled(plus))
+  expect tab.texts(css(".coverage"))[1] == "0% of edge coated"
+}
+
+test "on a phone, a card shows each amount, its name and both its buttons, for a finger" {
+  set_time_limit(8m)
+  tab = open_on_phone(1)
+  parts = css(".jar:nth-of-type(1) .ingredient > *")
+  expect_on_phone(tab, parts, 9)
+  expect tab.bounding_boxes(parts).all(box => box.y + box.height <= 760)
+  expect tab.texts(css(".held"))[..3] == ["4 oil", "4 vinegar", "0 mustard"]
+
+  // A finger near the edge that a minus shares with its plus still finds the minus.
+  minus = tab.bounding_box("Take oil from jar 1")
+  expect minus.width >= 28 and minus.height >= 36
+  for _ in 0..4 {
+    tab.finger_down("Take oil from jar 1", minus.width - 2, minus.height / 2)
+    tab.finger_up()
+    wait(50ms)
+  }
+
+  for _ in 0..6 { tab.tap("Add vinegar to jar 1") }
+  wait(50ms)
+  expect tab.texts(css(".held"))[..3] == ["0 oil", "10 vinegar", "0 mustard"]
+  expect_on_phone(tab, parts, 9)
 }
 
 // ## Looks
@@ -812,14 +905,15 @@ test "on a touch screen, each jar's part of the form stays inside its box" {
   expect not tab.overflows_horizontally(css(".compare"))
 }
 
-test "on a phone, the round and Stop are in view, and a chosen jar's amounts fit their buttons" {
+test "on a phone, the round and Stop are in view, and a chosen jar's amounts fit their card" {
   set_time_limit(8m)
   tab = open_on_phone(4)
   tab.tap("Compare")
   tab.tap("Start")
   wait(500ms)
-  expect disabled_buttons(tab) == [5, 5, 5, 5] and standing(tab) == "Round 1 of 3"
+  expect disabled_buttons(tab) == [8, 8, 8, 8] and standing(tab) == "Round 1 of 3"
   expect Ingredient.all.all(one => not tab.overflows_horizontally("Add {one.name} to jar 1"))
+  expect_on_phone(tab, css(".jar:nth-of-type(1) .held"), 3)
   expect_on_phone(tab, css("main > header button, .standing [role=status]"), 7)
   expect tab.bounding_box("Stop").y < 200
 }

@@ -42,14 +42,13 @@ h2 { position: relative; height: 2rem; align-items: center; font-size: 1.05rem; 
 .actions { display: grid; grid-auto-flow: column; grid-auto-columns: 1fr; gap: 0.25rem; }
 .actions button { gap: 0.3em; min-width: 0; padding-inline: 0.2rem; white-space: nowrap; }
 
-.recipe { grid-auto-columns: auto; }
-.recipe button { font-size: 0.8rem; gap: 0.2em; }
-.spoons { font-size: 1.1em; }
-.add-oil { color: var(--oil); }
-.add-vinegar { color: var(--vinegar); }
-.add-mustard { color: var(--mustard); }
-.plus { color: var(--muted-foreground); }
+.recipe { gap: 0.4rem; }
 
-/* These buttons are also where the recipe is read, so a disabled one loses only its face and its plus. */
-.recipe button:disabled { opacity: 1; background: none; box-shadow: inset 0 0 0 1px var(--border); }
-.recipe button:disabled .plus { visibility: hidden; }
+/* A narrow card has no room for an amount between its buttons, so it sits above them. */
+.ingredient { display: grid; grid-template-columns: repeat(2, minmax(0, 1fr)); gap: 0.1rem 2px; min-width: 0; }
+.ingredient button { padding-inline: 0; color: inherit; }
+.held { grid-column: 1 / -1; justify-self: center; font-size: 0.8rem; line-height: 1.2; white-space: nowrap; }
+.spoons { font-size: 1.1em; }
+.oil { color: var(--oil); }
+.vinegar { color: var(--vinegar); }
+.mustard { color: var(--mustard); }

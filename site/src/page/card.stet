@@ -3,7 +3,7 @@ import icons { Icon }
 import ./wording
 import ../kitchen { JarIndex, Order }
 import ../reading { Reading }
-import ../recipe { Ingredient }
+import ../recipe { Ingredient, Recipe }
 import ../rules/separation { is_pool, pooled_percent }
 
 pub view Card(jar: JarIndex, reading: Reading, is_taking_part: Bool, on.order: Order) {
@@ -23,17 +23,13 @@ pub view Card(jar: JarIndex, reading: Reading, is_taking_part: Bool, on.order: O
     </p>
     <div class="actions recipe">
       for ingredient in Ingredient.all {
-        <button
-          class="small add-{ingredient.name}"
-          aria-label="Add {ingredient.name} to jar {jar + 1}"
-          data-tip="It has {reading.recipe.spoons(ingredient).with_noun("spoonful", "spoonfuls")}. Add one more."
-          disabled={is_taking_part or reading.recipe.with_more(ingredient) is none}
-          on.click={on.order(:add(jar, ingredient))}
-        >
-          <b class="spoons">{reading.recipe.spoons(ingredient)}</b>
-          {ingredient.name}
-          <span class="plus">"+"</span>
-        </button>
+        <Spoonfuls
+          jar={jar}
+          recipe={reading.recipe}
+          ingredient={ingredient}
+          is_locked={is_taking_part}
+          on.order={on.order(value)}
+        />
       }
     </div>
     <div class="actions">
@@ -55,6 +51,41 @@ pub view Card(jar: JarIndex, reading: Reading, is_taking_part: Bool, on.order: O
       </button>
     </div>
   </section>
+}
+
+// One ingredient's amount, with its minus and its plus.
+view Spoonfuls(
+  jar: JarIndex,
+  recipe: Recipe,
+  ingredient: Ingredient,
+  is_locked: Bool,
+  on.order: Order,
+) {
+  spoons = recipe.spoons(ingredient)
+  held = "It has {spoons.with_noun("spoonful", "spoonfuls")}."
+  can_take = not is_locked and recipe.with_less(ingredient) is not none
+
+  <div class="ingredient {ingredient.name}">
+    <span class="held"><b class="spoons">{spoons}</b>" {ingredient.name}"</span>
+    <button
+      class="small"
+      aria-label="Take {ingredient.name} from jar {jar + 1}"
+      data-tip={if can_take { some("{held} Take one out.") } else { none }}
+      disabled={not can_take}
+      on.click={on.order(:take_out(jar, ingredient))}
+    >
+      <Icon name={icons.minus}/>
+    </button>
+    <button
+      class="small"
+      aria-label="Add {ingredient.name} to jar {jar + 1}"
+      data-tip="{held} Add one more."
+      disabled={is_locked or recipe.with_more(ingredient) is none}
+      on.click={on.order(:add(jar, ingredient))}
+    >
+      <Icon name={icons.plus}/>
+    </button>
+  </div>
 }
 
 // A segment for less of the oil than this would be all border, and look like a gap.
