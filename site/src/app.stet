@@ -9,7 +9,7 @@ import ./page/card { Card }
 import ./page/compare { Compare }
 import ./page/results { Results }
 import ./page/session
-import ./page/wording
+import ./page/standing { Standing }
 
 const config = site.Config { wasm: ["site/src/kitchen"] }
 
@@ -97,7 +97,7 @@ view TopBar(on.compare) {
     </div>
     if session.report is some(report) {
       <div class="standing">
-        <span role="status">{wording.standing(report)}</span>
+        <span role="status"><Standing report={report}/></span>
         if session.is_comparing {
           <button class="small" on.click={session.stop_comparing()}>"Stop"</button>
         }

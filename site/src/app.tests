@@ -787,6 +787,34 @@ test "on a phone, an open table fills with five rounds of four recipes, and hold
   expect tab.texts(css(".scores h2")) == [verdict]
 }
 
+fn expect_recipes_apart(tab: BrowserTab, within: Str) {
+  names = css("{within} .named-recipe")
+  expect tab.texts(names).map(name => name.replace("\u{a0}", " "))
+    == [5, 7, 8, 9].map(oil => "{oil} oil, 1 vinegar, 0 mustard")
+  expect_on_phone(tab, names, 4)
+
+  // Each is on one line.
+  expect tab.bounding_boxes(names).all(box => box.height < 28 and box.y >= 0)
+  expect not tab.overflows_horizontally(css(within))
+}
+
+test "on a phone, each of four recipes that are too close to call is apart and unbroken" {
+  set_time_limit(40m)
+  tab = open_on_phone(4)
+  start_quick_comparison(tab, [5, 7, 8, 9], 3)
+  for round in 1..=3 {
+    _ = wait_for_times(tab, 4)
+    if round < 3 { expect_round_in_3_seconds(tab, round + 1, 3) }
+  }
+
+  expect standing(tab).starts_with("Too close to call between")
+  expect_recipes_apart(tab, ".standing")
+  expect not tab.overflows_horizontally(css("html"))
+  tab.tap("Compare")
+  expect_recipes_apart(tab, ".scores h2")
+  expect not tab.overflows_horizontally(css(".compare"))
+}
+
 // ## Taking a spoonful out
 
 fn enabled_minuses(tab: BrowserTab) -> List<Ingredient> {

@@ -2,6 +2,7 @@
 import fields
 import icons { Icon }
 import extra/data_table { column }
+import ./standing { Standing }
 import ./wording { minutes_and_seconds }
 import ../comparing/comparison { Report }
 import ../comparing/verdict { Series }
@@ -47,7 +48,7 @@ pub view Scores(report: Report, on.close) {
 
   <section class="scores">
     <header>
-      <h2>{wording.standing(report)}</h2>
+      <h2><Standing report={report}/></h2>
       <button class="ghost icon" aria-label="Close the results" on.click={on.close()}>
         <Icon name={icons.x}/>
       </button>

@@ -60,12 +60,23 @@ pub fn refusal(objection: Objection) -> Text {
   }
 }
 
+// Part of a sentence. The page sets a recipe apart from the words around it.
+pub type Phrase = words(Text) | recipe(Recipe)
+
 // The round that a comparison has reached, and afterward its verdict.
-pub fn standing(report: Report) -> Text {
-  if report.round is some(round) { return "Round {round} of {report.rounds}" }
+pub fn standing(report: Report) -> List<Phrase> {
+  if report.round is some(round) { return [:words("Round {round} of {report.rounds}")] }
   match Verdict.of(report.table) {
-    :too_few_rounds => "No verdict: stopped before three rounds were finished"
-    :lasts_longest(recipe) => "{amounts(recipe)} lasts longest"
-    :too_close(recipes) => "Too close to call between {recipes.map(amounts).join(" and ")}"
+    :too_few_rounds => [:words("No verdict: stopped before three rounds were finished")]
+    :lasts_longest(recipe) => [:recipe(recipe), :words(" lasts longest")]
+    :too_close(recipes) => {
+      var phrases = List<Phrase>()
+      for k, recipe in recipes {
+        phrases.push(:words(if k == 0 { "Too close to call between " } else { " and " }))
+        phrases.push(:recipe(recipe))
+      }
+
+      phrases
+    }
   }
 }

@@ -33,6 +33,13 @@ test result_of {
   :out_of_time       => "over 3:00"
 }
 
+fn bracketed(phrase: Phrase) -> Text {
+  match phrase {
+    :words(text) => text
+    :recipe(recipe) => "[{amounts(recipe)}]"
+  }
+}
+
 // Each recipe has 6 oil and 2 vinegar, and lasts just as long in each of three rounds.
 fn announced(round: Int?, seconds: [Int]) -> Text {
   table = List.filled_by(seconds.size, mustard => Series {
@@ -40,11 +47,12 @@ fn announced(round: Int?, seconds: [Int]) -> Text {
     outcomes: List.filled(3, :separated(60 * seconds[mustard])),
   })
 
-  standing(Report { round, rounds: 5, taking_part: [], table }).replace("\u{a0}", " ")
+  phrases = standing(Report { round, rounds: 5, taking_part: [], table })
+  phrases.map(bracketed).join("").replace("\u{a0}", " ")
 }
 
 expect announced(4, [9, 30]) == "Round 4 of 5"
-expect announced(none, [9, 30, 20]) == "6 oil, 2 vinegar, 1 mustard lasts longest"
+expect announced(none, [9, 30, 20]) == "[6 oil, 2 vinegar, 1 mustard] lasts longest"
 
 expect announced(none, [9, 30, 30])
-  == "Too close to call between 6 oil, 2 vinegar, 1 mustard and 6 oil, 2 vinegar, 2 mustard"
+  == "Too close to call between [6 oil, 2 vinegar, 1 mustard] and [6 oil, 2 vinegar, 2 mustard]"
