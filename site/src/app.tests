@@ -906,6 +906,14 @@ test "on a phone, a card shows each amount, its name and both its buttons, for a
   expect_on_phone(tab, parts, 9)
 }
 
+test "the notebook's note names every way to start a routine, and every way to spoil one" {
+  set_time_limit(8m)
+  tab = open_kitchen()
+  tab.click("Notebook")
+  expect tab.has_text(css(".notebook"), "(from Whisk, Whisk all, Compare or an automatic round)")
+  expect tab.has_text(css(".notebook"), "nothing added or taken out and nobody taking hold")
+}
+
 // ## Looks
 
 test "on a phone, all of a notebook's row can be read without scrolling sideways" {

@@ -45,8 +45,9 @@ pub view Results(entries: [Entry], on.close) {
   <dialog.Dialog class="notebook" aria-label="Notebook" on.close={on.close()}>
     <h2>"How long each recipe stayed blended"</h2>
     <p class="muted">
-      "Standard means that the last whisking was the routine (from Whisk, Whisk all or an automatic "
-      "round), begun on the whole recipe and run to its end with nothing added and nobody taking hold."
+      "Standard means that the last whisking was the routine (from Whisk, Whisk all, Compare or an "
+      "automatic round), begun on the whole recipe and run to its end with nothing added or taken "
+      "out and nobody taking hold."
     </p>
     <data_table.Table
       table={@times}
