@@ -126,8 +126,47 @@ pub fn Jar.add_spoonful(edit self, ingredient: Ingredient) {
   (@recipe, @stopwatch, @whisking) = (richer, :unset, Whisking {})
 }
 
+// A jar that can spare it loses exactly one spoonful, and gives up its old recipe's time. Any other
+// jar is left just as it was.
+pub spec fn Jar.was_spooned(self, ingredient: Ingredient, before: Jar) -> Bool {
+  if before.recipe.with_less(ingredient) is none { return identical(self, before) }
+  (had, has, wanted) = (before.mix.amounts, @mix.amounts, @recipe.amounts())
+
+  // Only what wasn't still to come has left the jar.
+  (oil, vinegar_cells) = (min(had.oil, wanted.oil), min(had.vinegar, wanted.vinegar))
+  would_be_dry = @recipe.mustard > 0 and oil + vinegar_cells < 88
+  before.recipe.has_one_more(ingredient, @recipe)
+    and has.mustard == min(had.mustard, wanted.mustard)
+    and (has.oil == oil or (would_be_dry and ingredient == :vinegar and has.oil > oil))
+    and (has.vinegar == vinegar_cells
+      or (would_be_dry and ingredient == :oil and has.vinegar > vinegar_cells))
+    and @stopwatch == :unset
+    and @whisking == Whisking { last: :custom, is_on_course: false }
+}
+
 // What's still to be poured is called off first, and the rest of the spoonful leaves at once.
 pub fn Jar.take_spoonful(edit self, ingredient: Ingredient) {
+  claim @was_spooned(ingredient, old self)
+
+  // A minus never adds to its own ingredient, or costs the cook any of the others.
+  claim every one: Ingredient {
+    lost = pouring.lacking(@mix.amounts, old @mix.amounts, one)
+    if one == ingredient {
+      0 <= lost <= if one == :mustard { 1600 } else { 1056 }
+    } else {
+      lost <= 0
+    }
+  }
+
+  // No coat gives up a grain to a minus for mustard while any is left loose.
+  claim if ingredient == :mustard {
+    @mix.coats == old @mix.coats or @mix.loose.sum(grains => Int(grains)) == 0
+  }
+
+  // If anything has left, the droplets have been counted again.
+  claim (@mix == old @mix and @census == old @census) or @census.describes(@mix)
+  claim @census_age() == old @census_age() and identical(@whisk, old @whisk)
+
   poorer = @recipe.with_less(ingredient) else return
   wanted = poorer.amounts()
   surplus = -pouring.lacking(@mix.amounts, wanted, ingredient)

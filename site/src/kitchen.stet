@@ -152,6 +152,10 @@ export fn Kitchen.obey(edit self, order: Order) {
     @jars[chosen].was_offered(ingredient, old @jars[chosen])
   }
 
+  claim if order is :take_out(chosen, ingredient) and @is_free(chosen) {
+    @jars[chosen].was_spooned(ingredient, old @jars[chosen])
+  }
+
   claim if order is :empty(chosen) and @is_free(chosen) { @jars[chosen].is_bare() }
 
   // Every whisk that's called starts alike, whatever it was doing.

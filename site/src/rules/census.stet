@@ -22,7 +22,7 @@ spec fn cells_of(index: Int, contents: [Content]) -> Int {
 
 // Numbers the droplets afresh, so that the pieces of one that has broken count separately.
 pub fn Census.of(edit mix: Dressing) -> Census {
-  claim mix.amounts == old mix.amounts
+  claim mix.amounts == old mix.amounts and mix.coats == old mix.coats and mix.loose == old mix.loose
 
   // Every cell of oil is counted once.
   claim result.sizes.sum(size => Int(size)) == mix.amounts.oil
@@ -49,7 +49,7 @@ pub fn Census.of(edit mix: Dressing) -> Census {
 
 // Returns how many droplets there are.
 fn renumber(edit mix: Dressing) -> u16 {
-  claim mix.amounts == old mix.amounts
+  claim mix.amounts == old mix.amounts and mix.coats == old mix.coats and mix.loose == old mix.loose
 
   var seen = List.filled(cell_count, false), count: u16 = 0
   for start in 0..cell_count {
