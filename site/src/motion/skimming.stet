@@ -53,7 +53,6 @@ fn skim(edit mix: Dressing, liquid: Ingredient, cells: Size) -> Size {
 
   var at = cell_count, left = cells
   while left > 0 {
-    invariant mix.amounts.oil == old mix.amounts.oil - if liquid == :oil { cells - left } else { 0 }
     invariant mix.amounts.liquid() == old mix.amounts.liquid() - (cells - left)
     invariant every other, content in old mix.contents {
       is_taken = other >= at and is_made_of(content, liquid)
