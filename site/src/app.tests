@@ -389,11 +389,13 @@ test "the magnifier shows the cells, and the room that a border has for mustard"
 }
 
 // Without the lens, this point is all oil, and the same from one pixel to the next. With the lens
-// over it, the dark lines between the cells cross it.
+// over it, the dark lines between the cells cross it. A line may straddle two pixels, so they're
+// added in pairs.
 fn is_magnified(tab: BrowserTab, jar: Int) -> Bool {
   look(tab)
   reds = colors_up(tab, jar, 46.5, 62, 74).map(c => Int(c.r))
-  (reds.max() else 0) - (reds.min() else 0) > 30
+  pairs = List.filled_by(reds.size - 1, k => reds[k] + reds[k + 1])
+  (pairs.max() else 0) - (pairs.min() else 0) > 40
 }
 
 test "the arrow keys take the magnifier to each jar, and up and down, but not off the picture" {
