@@ -58,3 +58,70 @@ Recipes are oil, vinegar, mustard. Both bugs were seen on the page, in Chromium.
   of a whisk under a dialog, sorting a notebook of 20 rows, scrolling one of 60 made-up rows on a
   phone, windows from 320 to 1280 wide, and 150 random steps.
 - There was no real phone or GPU to try.
+
+## 2027-01-08, at 8efdd1d
+
+A second review of the same code, which looks where the first didn't. Recipes are oil, vinegar,
+mustard. Both bugs were seen on the page, in Chromium.
+
+### Bugs
+
+**1. A slow stir by hand can halve a dressing's time, and that time is written down as Standard.**
+
+- *Input.* In a page test, on a fresh page (`open_kitchen`), resize to 1920 by 1080, empty jars 1 to 3,
+  and wait 8 seconds. Press at (1680, 220) on the canvas, which is in jar 4 and clear of its liquid,
+  and wait a second. Then drag by one pixel every 50 ms: down to y = 470, and then to and fro between
+  x = 1800 and x = 1560, until the jar separates.
+- *Right answer.* The time is Custom, and the card says so. README.md says that a time is Standard only
+  if the dressing's last whisking was the routine, and that a dressing counts as being whisked while
+  the whisk is moving in it. This stir isn't a press that "stirs nothing", since it changes the time.
+- *What it did.* For over a minute the whisk went to and fro, wholly under the surface, while the
+  clock ran on unmarked. The notebook got 4, 4, 4, Standard, 1:29. Left alone, the same jar gets
+  Standard, 2:28.
+- *How often.* Whenever the hand is slow and steady from the moment that the whisk touches the liquid.
+  Without the page, I stirred ten batches of 4,4,4 at 7.5 cells a second, 26 rows down. All ten were
+  Standard, and averaged 1:00. The same ten averaged 1:55 when left alone. A quick dip is marked as
+  it should be.
+
+**2. A stir that's too light to blend a jar can wipe its final time many seconds later, and add a false
+Custom one.**
+
+- *Input.* On a fresh page (`open_kitchen`), empty all four jars and wait 240 ms. Compare 9,1,3 in
+  jar 1 with 1,1,0 in jar 2, leaving out the others. Press Start, Stop and "Empty jar 2", 50 ms apart.
+  Wait 24,400 ms, and jar 1 says "Separated after 0:17". Press in its neck for 400 ms, at
+  `point_in(tab, 0, 44, 136)`, which just wets the whisk's tip. Let go, and touch nothing more.
+- *Right answer.* The card keeps its Standard 0:17, and the notebook has only that row. README.md says
+  that a stir that's too light to blend a separated jar leaves its final time and that time's kind.
+  The stir isn't what blends this jar. Without the press, its card also turns to "Blended" at about
+  the same moment, and it keeps its 0:17.
+- *What it did.* The card said "Separated after 0:17" for six more seconds. Its clock then restarted,
+  marked "custom", and stopped at 0:01. The notebook gained the row 9, 1, 3, Custom, 0:01, 0:01, 1 try.
+- *How often.* Without the page, I gave 290 jars such a dip, a second after they had separated. Seven
+  clocks restarted, from 3 to 22 seconds after it: 4 of 60 with 9,1,3, 2 of 50 with 9,1,6, 1 of 60
+  with 4,4,2, and none with 6,2,2 or 8,2,2. The false times ran from 0:00 to 1:14.
+
+### For the owner to decide
+
+- **Should a card say "Blended" beside a stopped clock for so long?** README.md lets the verdict waver
+  after a final time. Left untouched, 5 of those 290 jars did, and four of them for 6 to 17 seconds.
+- **Should the top bar's buttons lie over the dressings on a small phone?** At 375 by 553 they cover
+  the top of a full jar's dressing. At 667 by 320, Whisk all hides the top fifth of a full jar 3, so
+  a touch there restarts all four clocks.
+- **Should the magnifier start in view?** On a phone that's scrolled to jars 3 and 4, Magnify shows no
+  lens, since that starts over jar 2, off the screen.
+- **Should Enter on a checkbox start a comparison?** The first time that Compare opens, the focus is on
+  "Include jar 1". Enter there presses Start, which replaces all four jars and drops their clocks.
+- **Should a comparison go on in a hidden tab?** It stands still, and README.md doesn't say so. Five
+  rounds can take 16 minutes.
+
+### What I tried, and found nothing else in
+
+- Whether Standard times are alike in a fresh batch, a poured one, one that's whisked twice running and
+  one that's whisked again after separating. For four recipes, ten times each, their ranges overlap.
+- More mustard, in 3,1 and 1,1 and 1,9 and 2,8 and 5,5 of oil and vinegar. It lasts longer on average.
+- Vinegar poured onto oil, in 11 recipes, and layers left for two minutes. The oil ends up on top.
+- On the page: a ten-minute comparison in jars 2 and 4, with results of "over 3:00", stopped in round 4
+  of 5. Its verdict, table, dots and notebook were right. Also a finger on a scrolled counter, letting
+  go of a whisk over a card, the arrow keys after a click on the picture, the dialogs at 667 by 320,
+  upright tablets, and memory over 20 seconds.
+- There was no real phone or GPU to try.
