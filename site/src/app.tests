@@ -20,9 +20,11 @@ fn look(tab: BrowserTab, frames: Int = 3) {
   tab.set_gpu_drawing(false)
 }
 
-// Where a point in a jar's cells is on the canvas. In this window a cell is two pixels wide.
+// Where a point in a jar's cells is on the canvas. In the usual window a cell is two pixels wide.
 fn on_canvas(tab: BrowserTab, jar: Int, x: F64, y: F64) -> (F64, F64) {
-  (F64(jar) * 216 + 20 + 2 * x, tab.bounding_box(css("canvas")).height - 54 - 2 * y)
+  canvas = tab.bounding_box(css("canvas"))
+  cell = min(canvas.width / 432, canvas.height / 205)
+  ((F64(jar) + 0.5) * canvas.width / 4 + (x - 44) * cell, canvas.height - (27 + y) * cell)
 }
 
 fn color_in(tab: BrowserTab, jar: Int, x: F64, y: F64) -> TestColor {
@@ -262,6 +264,28 @@ test "a time by hand is marked on its card, and has its own row in the notebook"
   second = wait_until_separated(tab)
   expect marked_jars(tab) == []
   expect notebook_rows(tab) == [custom, "4 4 0 Standard {max(first, second)} {second} 2"]
+}
+
+test "a whisk that's lowered slowly marks the card once it's in the dressing" {
+  set_time_limit(20m)
+  tab = open_kitchen()
+  for jar in 1..=3 { tab.click("Empty jar {jar}") }
+  wait(8s)
+
+  // A mouse moves by whole pixels, which are only small enough for a creep in a large window.
+  tab.resize(1728, 1080)
+  point_in(tab, 3, 44, 124)
+  tab.pointer_down()
+  wait(1s)
+
+  // The whisk's tip meets the surface in the 40th move.
+  for move in 1..=46 {
+    point_in(tab, 3, 44, 124 - F64(move) / 4)
+    wait(50ms)
+    if move == 38 { expect marked_jars(tab) == [] }
+  }
+
+  expect tab.texts(css(".clock"))[3] == "0:04" and marked_jars(tab) == [4]
 }
 
 fn droplet_count(tab: BrowserTab) -> Int {

@@ -195,3 +195,46 @@ test "Whisk all gives a Standard time at any depth" {
   kitchen.obey(:whisk_all)
   expect_first_time(edit kitchen, 0, :standard)
 }
+
+// Where a hand is once it has gone this far: down from the neck until it's 26 rows under the
+// surface of eight spoonfuls, and then to and fro.
+fn along_stir(jar: JarIndex, cells: F32) -> Hand {
+  across = ((max(cells - 68, 0) + 75).floor_mod(100) - 50).abs() - 25
+  Hand { jar, at: vec2(44 + across, max(138 - cells, 70)) }
+}
+
+// The wires reach 18 cells below their middle.
+fn is_tip_wet(kitchen: Kitchen, jar: JarIndex) -> Bool {
+  seen = kitchen.snapshots()[jar]
+  seen.whisk_at.y - 18 <= seen.depth
+}
+
+test "a slow stir is Custom from the moment that it wets the whisk, and restarts no clock" {
+  set_time_limit(10m)
+  cells_a_second: F32 = each(7.5, 1.0)
+  var kitchen = opening_race([3])
+  run(edit kitchen, 8 * steps_per_second)
+  run(edit kitchen, steps_per_second, hand: in_neck(3))
+  start = clock(kitchen, 3) else panic("it isn't timed")
+
+  for step in 0..200 * steps_per_second {
+    expect is_marked(kitchen, 3) == is_tip_wet(kitchen, 3) and clock(kitchen, 3) == start + step
+    kitchen.step(along_stir(3, cells_a_second * F32(step) / steps_per_second))
+    if kitchen.results() != [] { break }
+  }
+
+  expect_first_time(edit kitchen, 3, :custom)
+}
+
+test "a whisk that's held in the neck until the jar separates leaves the race as it was" {
+  set_time_limit(10m)
+  var kitchen = opening_race([0, 1, 2])
+  run(edit kitchen, 8 * steps_per_second)
+  run(edit kitchen, 13 * steps_per_second, hand: in_neck(0))
+  expect kitchen.results().size == 1
+
+  run(edit kitchen, 30 * steps_per_second)
+  expect kitchen.results().map(row => (row.recipe.mustard, row.latest / steps_per_second))
+    == [(0, 13), (1, 19), (2, 43)]
+  expect kitchen.results().all(row => row.kind == :standard)
+}
