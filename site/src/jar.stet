@@ -274,6 +274,9 @@ pub fn Jar.step(edit self, hand: Vec2?) {
   }
 }
 
+// Whether the whisk is in the dressing, even if it's still.
+pub fn Jar.is_dipped(self) -> Bool { @whisk.stir(@depth()) is not none }
+
 pub fn Jar.is_whisked(self) -> Bool { @whisk.is_beating(@depth()) }
 
 fn Jar.beat(edit self, hand: Vec2?) {

@@ -344,6 +344,13 @@ fn Kitchen.step_jars(edit self, hand: Hand?, is_held_off: Bool) {
     }
   }
 
+  // A held whisk that's in a dressing, at any speed, leaves it Custom with no routine on course.
+  claim every index, jar in @jars {
+    if hand is some(held) and held.jar == index and jar.is_dipped() {
+      jar.whisking == Whisking { last: :custom, is_on_course: false }
+    }
+  }
+
   // The notebook gets each final time once, under its own recipe and kind, and nothing else.
   claim @notebook.trials
     == old @notebook.trials
