@@ -247,15 +247,14 @@ pub fn Jar.step(edit self, hand: Vec2?) {
   claim @was_timed_from(old @stopwatch)
   claim @has_kind_from(old self)
   claim @whisking
-    == (old @whisking).after_step(hand is not none, @is_whisked(), @whisk.is_done(@depth()))
+    == (old @whisking).after_step(hand is not none, @is_dipped(), @whisk.is_done(@depth()))
 
   // The strokes depend on nothing in the dressing but its depth.
   claim identical(@whisk, (old @whisk).after_step(hand, @depth()))
 
   @age += 1
   @beat(hand)
-  is_whisked = @is_whisked()
-  @whisking = @whisking.after_step(hand is not none, is_whisked, @whisk.is_done(@depth()))
+  @whisking = @whisking.after_step(hand is not none, @is_dipped(), @whisk.is_done(@depth()))
   @flow.step(@mix)
   streamlines.carry(edit @mix, @flow, F32((F64(@age) * golden_ratio).floor_mod(1)))
   tearing.tear(edit @mix, @census, @flow, edit @dice)
@@ -270,7 +269,7 @@ pub fn Jar.step(edit self, hand: Vec2?) {
 
   if @recipe.oil > 0 and @recipe.vinegar > 0 {
     if @stopwatch is :running(_) { @final_kind = @whisking.last }
-    @stopwatch = @stopwatch.after_step(is_whisked, @census.is_separated())
+    @stopwatch = @stopwatch.after_step(@is_whisked(), @census.is_separated())
   }
 }
 

@@ -331,14 +331,14 @@ fn Kitchen.step_jars(edit self, hand: Hand?, is_held_off: Bool) {
     called = before.whisking.after_call(before.has_its_recipe())
     start = if is_round_due { called } else { before.whisking }
     is_held = hand is some(held) and held.jar == index
-    jar.whisking == start.after_step(is_held, jar.is_whisked(), jar.whisk.is_done(jar.depth()))
+    jar.whisking == start.after_step(is_held, jar.is_dipped(), jar.whisk.is_done(jar.depth()))
   }
 
-  // Nothing that stirs a dressing leaves it Standard, until a routine has made its last stroke with
-  // no hand on the whisk.
+  // No whisk that enters a dressing leaves it Standard, until a routine has made its last stroke
+  // with no hand on the whisk.
   claim every index, jar in @jars {
     if jar.whisking.last == :standard {
-      not jar.is_whisked()
+      not jar.is_dipped()
         and (old @jars[index].whisking.last == :standard
           or (jar.whisk.routine_left == 0 and not (hand is some(held) and held.jar == index)))
     }
