@@ -749,6 +749,37 @@ test "the magnifier, the notebook and a pause hold back the next round" {
   }
 }
 
+// Touched or not, this batch wavers back to "Blended" about seven seconds after the dip.
+test "a dip that's too light to blend a jar leaves its final time, though the jar wavers later" {
+  set_time_limit(30m)
+  tab = open_kitchen()
+  for jar in 1..=4 { tab.click("Empty jar {jar}") }
+  wait(240ms)
+  tab.click("Compare")
+  choose(tab, 1, 9, 1, 3)
+  choose(tab, 2, 1, 1, 0)
+  for jar in [3, 4] { tab.click("Include jar {jar}") }
+  click_each(tab, ["Start", "Stop"])
+  tab.click("Empty jar 2")
+  wait(24_400ms)
+  expect tab.texts(css(".verdict"))[0] == "Separated after"
+
+  point_in(tab, 0, 44, 136)
+  tab.pointer_down()
+  wait(400ms)
+  tab.pointer_up()
+  var verdicts = List<Text>()
+  for _ in 0..48 {
+    wait(250ms)
+    expect tab.texts(css(".clock"))[0] == "0:17" and marked_jars(tab) == []
+    verdicts.push(tab.texts(css(".verdict"))[0])
+  }
+
+  expect verdicts.has("Blended") and notebook_rows(tab) == ["9 1 3 Standard 0:17 0:17 1"]
+  whisk_by_hand(tab, 0)
+  expect tab.texts(css(".clock"))[0] == "0:00" and marked_jars(tab) == [1]
+}
+
 fn expect_on_phone(tab: BrowserTab, target: Str, count: Int) {
   boxes = tab.bounding_boxes(target)
   expect boxes.size == count

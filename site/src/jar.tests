@@ -96,6 +96,19 @@ test "a quick whisk is timed, though the oil only breaks up after the whisk has 
   expect jar.stopwatch is :running(60..=119)
 }
 
+test "a brief stir that takes over a second to blend a jar starts its clock then, as Custom" {
+  var jar = Jar(Recipe { oil: 4, vinegar: 4, mustard: 4 }, 648)
+  for k in 0..28 {
+    jar.step(vec2(44 + 28 * (F32(k) / 6).cos(), jar.depth() * 0.55 + 28 * (F32(k) / 6).sin()))
+  }
+
+  while jar.is_whisked() { jar.step(none) }
+  run(edit jar, 75)
+  expect jar.stopwatch.time() is none
+  run(edit jar, 1)
+  expect jar.stopwatch == :running(0) and jar.whisking.last == :custom
+}
+
 test "oil that's poured into an empty jar is one droplet" {
   var jar = Jar(Recipe { oil: 0, vinegar: 0, mustard: 0 }, 0)
   jar.add_spoonful(:oil)
