@@ -15,3 +15,20 @@ test "a blend that follows a whisk is timed, however long it takes to show" (
   expect watch == :running(time)
   expect watch.after_step(false, true) == :stopped(time)
 }
+
+// Each stretch is a step of whisking or of rest, and then up to four seconds in which nothing
+// changes.
+test "a clock that isn't running only changes within three seconds of a whisking" (
+  stretches: List<(Tick, u8)>,
+) {
+  var watch = Stopwatch.unset, ticks = List<Tick>()
+  for (first, steps) in stretches {
+    for tick in [first] + List.filled(steps, Tick { ..first, is_whisked: false }) {
+      before = replace(edit watch, watch.after_step(tick.is_whisked, tick.is_separated))
+      ticks.push(tick)
+      if before is :running(_) or watch.time() == before.time() { continue }
+      expect watch == :running(0) and not tick.is_separated
+      expect ticks[max(ticks.size - 181, 0)..].any(one => one.is_whisked)
+    }
+  }
+}
