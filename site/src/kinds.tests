@@ -143,8 +143,9 @@ test "a stir that's too light to blend a jar leaves its time Standard" {
   run(edit kitchen, 10 * steps_per_second)
 
   run(edit kitchen, 20, hand: Hand { jar: 0, at: vec2(44, 105) })
+  expect kitchen.readings()[0].stopwatch is :stirred(_, _)
   run(edit kitchen, 5 * steps_per_second)
-  expect kitchen.readings()[0].stopwatch is :stirred(_)
+  expect kitchen.readings()[0].stopwatch is :stopped(_)
   expect clock(kitchen, 0) == time and not is_marked(kitchen, 0) and kitchen.results() == rows
 }
 

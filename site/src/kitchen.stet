@@ -46,7 +46,7 @@ pub unique type Kitchen {
   claim every jar in @jars { jar.unmeasured_oil() <= 18 * jar.census_age() }
   // No time counts toward a recipe until all of it is in the jar.
   claim every jar in @jars {
-    jar.has_its_recipe() or jar.stopwatch is :unset | :stirred(none) | :running(0)
+    jar.has_its_recipe() or jar.stopwatch is :unset | :stirred(none, _) | :running(0)
   }
   // Until a comparison ends, each chosen jar holds exactly its recipe.
   claim every index, jar in @jars {
@@ -215,7 +215,7 @@ export fn Kitchen.obey(edit self, order: Order) {
 
 // The time that a jar's clock has just stopped at, if it has.
 spec fn ended_trial(before: Jar, after: Jar) -> [Trial] {
-  if before.stopwatch is not :stopped(_) and after.stopwatch is :stopped(time) {
+  if after.stopwatch.final_time() is some(time) and before.stopwatch.final_time() != time {
     [Trial { recipe: before.recipe, kind: after.final_kind, time }]
   } else {
     []
@@ -315,7 +315,8 @@ fn Kitchen.step_jars(edit self, hand: Hand?, is_held_off: Bool) {
 
   // A clock is only stopped by a census that's just been taken, of all the recipe's oil.
   claim every index, jar in @jars {
-    if old @jars[index].stopwatch is not :stopped(_) and jar.stopwatch is :stopped(_) {
+    if jar.stopwatch.final_time() is some(time)
+        and old @jars[index].stopwatch.final_time() != time {
       jar.census.is_separated()
         and jar.census_age() == 0
         and jar.census.oil() == jar.recipe.amounts().oil

@@ -31,9 +31,9 @@ pub fn Reading.of(jar: Jar) -> Reading {
   claim if jar.stopwatch.time() is none { not result.is_custom }
 
   is_custom = match jar.stopwatch {
-    :unset | :stirred(none) => false
+    :unset | :stirred(none, _) => false
     :running(_) => jar.whisking.last == :custom and not jar.whisking.is_on_course
-    :stopped(_) | :stirred(some(_)) => jar.final_kind == :custom
+    :stopped(_) | :stirred(some(_), _) => jar.final_kind == :custom
   }
 
   Reading {

@@ -72,12 +72,12 @@ test "a clock that reaches 3:00 is over 3:00 for good, and one that stops just s
 
 test "a jar is unblended three seconds after its routine, unless it has blended by then" {
   var comparison = two_jars()
-  whisked = Glance { ..resting(:stirred(none)), has_had_routine: false }
+  whisked = Glance { ..resting(:stirred(none, 0)), has_had_routine: false }
   show(edit comparison, whisked, whisked, steps: 400)
 
   // The routine ends in the first of these steps.
-  show(edit comparison, resting(:stirred(none)), resting(:stirred(none)), steps: 180)
-  show(edit comparison, resting(:stirred(none)), resting(:running(0)))
+  show(edit comparison, resting(:stirred(none, 0)), resting(:stirred(none, 0)), steps: 180)
+  show(edit comparison, resting(:stirred(none, 0)), resting(:running(0)))
   show(edit comparison, resting(:running(0)), resting(:running(1)), steps: 50)
   show(edit comparison, resting(:stopped(49)), resting(:stopped(50)))
   expect outcomes(comparison) == [[:unblended], [:separated(50)]]
@@ -88,7 +88,7 @@ test "a clock that stops partway through the routine gives no result" {
   var comparison = two_jars()
   early = Glance { stopwatch: :stopped(1), final_kind: :custom, has_had_routine: false }
   show(edit comparison, early, early)
-  show(edit comparison, resting(:stopped(700)), resting(:stirred(1)), steps: 181)
+  show(edit comparison, resting(:stopped(700)), resting(:stirred(1, 0)), steps: 181)
   expect outcomes(comparison) == [[:separated(700)], [:unblended]]
 }
 

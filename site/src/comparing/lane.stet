@@ -3,11 +3,8 @@ import ./outcome { Outcome, time_limit }
 import ./verdict { Series }
 import ../jar { Jar, steps_per_second }
 import ../recipe { Recipe }
-import ../rules/stopwatch { Stopwatch }
+import ../rules/stopwatch { Stopwatch, grace }
 import ../rules/whisking { Kind }
-
-// The current can still blend a dressing after its whisk has left, so it's given this many steps.
-const grace = 3 * steps_per_second
 
 // All that a comparison sees of a jar.
 pub data Glance { stopwatch: Stopwatch, final_kind: Kind, has_had_routine: Bool }

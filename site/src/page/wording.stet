@@ -24,7 +24,7 @@ pub fn verdict(reading: Reading) -> Text {
   claim says_separated == (is_dressing and separation.is_separated(reading.sizes))
   claim (result == "Blended") == (is_dressing and not separation.is_separated(reading.sizes))
   claim (result == "Separated after")
-    == (says_separated and reading.stopwatch is :stopped(_) | :stirred(some(_)))
+    == (says_separated and reading.stopwatch is :stopped(_) | :stirred(some(_), _))
 
   (has_oil, has_vinegar) = (not reading.sizes.is_empty(), reading.recipe.vinegar > 0)
   if not has_vinegar {

@@ -20,8 +20,8 @@ test heading {
   1, [], :unset                           => "Needs oil, not timed"
   1, [50], :unset                         => "Separated, not timed"
   1, [10, 10, 10, 10, 10], :running(119)  => "Blended, 0:01"
-  1, [50], :stirred(none)                 => "Separated, not timed"
-  1, [50], :stirred(3600)                 => "Separated after, 1:00"
+  1, [50], :stirred(none, 0)              => "Separated, not timed"
+  1, [50], :stirred(3600, 0)              => "Separated after, 1:00"
   1, [30, 10, 10], :stopped(3600)         => "Separated after, 1:00"
   1, [10, 10, 10, 10, 10], :stopped(3600) => "Blended, 1:00"
 }
