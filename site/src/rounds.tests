@@ -223,3 +223,20 @@ test "a routine outlives Stop, and the automatic round comes back" {
   run(edit kitchen, 4 * steps_per_second)
   expect not is_stopped(kitchen, 0) and outcomes(kitchen, 0) == []
 }
+
+// These batches waver to "separated" just as the whisk is still for a step, at a turn.
+test "nothing is timed or written down until the routines' whisks have left the dressings" {
+  set_time_limit(5m)
+  (age, mustard) = each((2447, 3), (4667, 1))
+  var kitchen = Kitchen()
+  for jar in 0..jar_count { kitchen.obey(:empty(jar)) }
+  run(edit kitchen, age)
+  kitchen.obey(:compare(plan_for([Recipe { ..plain, mustard }, plain])))
+
+  for _ in 0..380 {
+    kitchen.step(none)
+    expect kitchen.results() == []
+    expect kitchen.readings()
+      .all(one => not one.is_custom and one.stopwatch.time() is none | some(0))
+  }
+}
