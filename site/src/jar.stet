@@ -254,6 +254,7 @@ pub fn Jar.step(edit self, hand: Vec2?) {
 
   @age += 1
   @beat(hand)
+  is_whisked = @is_whisked()
   @whisking = @whisking.after_step(hand is not none, @is_dipped(), @whisk.is_done(@depth()))
   @flow.step(@mix)
   streamlines.carry(edit @mix, @flow, F32((F64(@age) * golden_ratio).floor_mod(1)))
@@ -269,7 +270,7 @@ pub fn Jar.step(edit self, hand: Vec2?) {
 
   if @recipe.oil > 0 and @recipe.vinegar > 0 {
     if @stopwatch is :running(_) { @final_kind = @whisking.last }
-    @stopwatch = @stopwatch.after_step(@is_whisked(), @census.is_separated())
+    @stopwatch = @stopwatch.after_step(is_whisked, @census.is_separated())
   }
 }
 

@@ -323,6 +323,15 @@ fn Kitchen.step_jars(edit self, hand: Hand?, is_held_off: Bool) {
     }
   }
 
+  // While a whisk that nobody holds is in a dressing, as a routine's is, the clock neither runs on
+  // nor stops, and there's nothing to write down.
+  claim every index, jar in @jars {
+    if jar.is_dipped() and not (hand is some(held) and held.jar == index) {
+      jar.stopwatch is :unset | :stirred(_, 0) | :running(0)
+        and ended_trial(old @jars[index], jar) == []
+    }
+  }
+
   claim every index, before in old @jars { @jars[index].has_kind_from(before) }
 
   // A jar's whisking goes by its own whisk and the hand that's in it. The automatic round counts as
