@@ -64,7 +64,7 @@ test "the sizes trail a spoonful of oil by up to 90 cells, and then catch up" {
   expect missed.max() == 90 and missed.last() == 0
 }
 
-test "the clock is held at zero only by a whisk that's moving in the dressing" {
+test "a hand holds the clock at zero only while it moves the whisk in the dressing" {
   var jar = whisked(Recipe { oil: 2, vinegar: 2, mustard: 2 })
   expect jar.stopwatch == :running(0)
 

@@ -21,6 +21,7 @@ pub type Whisk {
   pub readonly velocity: Vec2 = Vec2.zero(),
   pub readonly twirl: F32 = 0,
   pub readonly routine_left: Size = 0,
+  is_held: Bool = false,
 }
 
 pub fn Whisk.new() -> Whisk { Whisk {} }
@@ -39,7 +40,8 @@ pub fn Whisk.step(edit self, hand: Vec2?, depth: F32) {
   // Left alone, it skips none of the routine's strokes.
   claim if hand is none { @routine_left == max(old @routine_left - 1, 0) }
 
-  if hand is not none { @routine_left = 0 }
+  @is_held = hand is not none
+  if @is_held { @routine_left = 0 }
   goal = if hand is some(held) {
     inside_jar(held)
   } else if @routine_left > 0 {
@@ -86,7 +88,8 @@ pub fn Whisk.stir(self, depth: F32) -> Stir? {
 // A routine isn't over until the whisk has been drawn out, since that stirs the liquid too.
 pub fn Whisk.is_done(self, depth: F32) -> Bool { @routine_left == 0 and @stir(depth) is none }
 
-// Whether it's moving through a liquid of this depth.
+// Whether it's at work in a liquid of this depth. A hand may hold it still there, or creep, but a
+// routine's whisk is at work even as it slows for a turn.
 pub fn Whisk.is_beating(self, depth: F32) -> Bool {
-  @stir(depth) is some(stir) and stir.velocity.length() > 0.1
+  @stir(depth) is some(stir) and (not @is_held or stir.velocity.length() > 0.1)
 }

@@ -83,7 +83,7 @@ test "a jar is unblended three seconds after its routine, unless it has blended 
   expect outcomes(comparison) == [[:unblended], [:separated(50)]]
 }
 
-// In a shallow jar the whisk is still for a step as it turns, which lets a clock tick or stop.
+// No real clock does this, but a comparison doesn't rely on that.
 test "a clock that stops partway through the routine gives no result" {
   var comparison = two_jars()
   early = Glance { stopwatch: :stopped(1), final_kind: :custom, has_had_routine: false }
