@@ -1,4 +1,4 @@
-import test_tabs { BrowserTab, TestColor, css, open_blank_tab, role, wait }
+import test_tabs { BoundingBox, BrowserTab, TestColor, css, open_blank_tab, role, wait }
 import ./recipe { Ingredient }
 
 with test_tabs
@@ -870,6 +870,56 @@ test "on a phone, each of four recipes that are too close to call is apart and u
   tab.tap("Compare")
   expect_recipes_apart(tab, ".scores h2")
   expect not tab.overflows_horizontally(css(".compare"))
+}
+
+// ## The top bar
+
+const windows = [(375, 553), (390, 664), (667, 320), (844, 390), (820, 600), (1280, 800)]
+
+// Where ten spoonfuls would lie in the window.
+fn full_dressing(tab: BrowserTab, jar: Int) -> BoundingBox {
+  canvas = tab.bounding_box(css("canvas"))
+  ((left, top), (right, bottom)) = (on_canvas(tab, jar, 0, 120), on_canvas(tab, jar, 88, 0))
+  BoundingBox { x: canvas.x + left, y: canvas.y + top, width: right - left, height: bottom - top }
+}
+
+fn expect_dressings_in_view(tab: BrowserTab) {
+  for (width, height) in windows {
+    tab.resize(width, height)
+    parts = tab.bounding_boxes(css("main > header :is(hgroup, button, .standing)"))
+    for jar in 0..4 {
+      dressing = full_dressing(tab, jar)
+      expect parts.filter(part => part.overlaps(dressing)) == []
+    }
+  }
+}
+
+test "the top bar hides no dressing, before a comparison, during it or with the longest verdict" {
+  set_time_limit(40m)
+  tab = open_on_phone(4)
+  expect_dressings_in_view(tab)
+  start_quick_comparison(tab, [5, 7, 8, 9], 3)
+  expect standing(tab) == "Round 1 of 3"
+  expect_dressings_in_view(tab)
+
+  for round in 1..=3 {
+    _ = wait_for_times(tab, 4)
+    if round < 3 { expect_round_in_3_seconds(tab, round + 1, 3) }
+  }
+
+  expect tab.count(css(".standing .named-recipe")) == 4
+  expect_dressings_in_view(tab)
+
+  // Jar 4 is full. Taking up its whisk ends a pause.
+  for (width, height) in windows {
+    tab.resize(width, height)
+    tab.tap("Pause")
+    expect tab.attribute("Pause", "aria-pressed") == "true"
+    tab.scroll_by(css(".counter"), 864, 0)
+    touch_in(tab, 3, 44, 118)
+    tab.finger_up()
+    expect tab.attribute("Pause", "aria-pressed") != "true"
+  }
 }
 
 // ## Taking a spoonful out
