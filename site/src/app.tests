@@ -1,4 +1,4 @@
-import test_tabs { BoundingBox, BrowserTab, TestColor, css, open_blank_tab, role, wait }
+import test_tabs { BrowserTab, TestColor, css, open_blank_tab, role, wait }
 import ./recipe { Ingredient }
 
 with test_tabs
@@ -876,22 +876,29 @@ test "on a phone, each of four recipes that are too close to call is apart and u
 
 const windows = [(375, 553), (390, 664), (667, 320), (844, 390), (820, 600), (1280, 800)]
 
-// Where ten spoonfuls would lie in the window.
-fn full_dressing(tab: BrowserTab, jar: Int) -> BoundingBox {
-  canvas = tab.bounding_box(css("canvas"))
-  ((left, top), (right, bottom)) = (on_canvas(tab, jar, 0, 120), on_canvas(tab, jar, 88, 0))
-  BoundingBox { x: canvas.x + left, y: canvas.y + top, width: right - left, height: bottom - top }
+// All of the top bar ends above ten spoonfuls, so no sideways scroll can bring a jar under it.
+fn expect_dressings_in_view(tab: BrowserTab) {
+  others = [320, 481, 568, 864, 1024, 1920].flat_map(
+    width => [280, 480, 600, 720, 1080].map(height => (width, height))
+  )
+  for (width, height) in windows + others {
+    tab.resize(width, height)
+    surface = tab.bounding_box(css("canvas")).y + on_canvas(tab, 0, 0, 120).1
+    parts = tab.bounding_boxes(css("main > header, main > header *"))
+    expect parts.size > 10 and parts.filter(part => part.y + part.height > surface) == []
+    expect not tab.overflows_horizontally(css("html"))
+  }
 }
 
-fn expect_dressings_in_view(tab: BrowserTab) {
-  for (width, height) in windows {
-    tab.resize(width, height)
-    parts = tab.bounding_boxes(css("main > header :is(hgroup, button, .standing)"))
-    for jar in 0..4 {
-      dressing = full_dressing(tab, jar)
-      expect parts.filter(part => part.overlaps(dressing)) == []
-    }
+test "the top bar hides no dressing, whatever it says, with a mouse or a touch screen" {
+  set_time_limit(20m)
+  tab = open_kitchen(has_touch_screen: each(false, true))
+  for buttons in [["Magnify", "Pause"], ["Compare", "Start"], ["Magnify", "Stop"]] {
+    click_each(tab, buttons)
+    expect_dressings_in_view(tab)
   }
+
+  expect standing(tab).starts_with("No verdict")
 }
 
 test "the top bar hides no dressing, before a comparison, during it or with the longest verdict" {
