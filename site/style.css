@@ -15,9 +15,20 @@
 
 body, main { margin: 0; background: none; }
 
+/* The top bar lies over the wall above the jars. If it needs more room, it pushes the counter down.
+   --wall is the least room that a full dressing and its waves leave, going by picture/stage.stet: 54
+   of the picture's 205 cells, or in a narrow one all but 151, where its width is 432. The cards take
+   under 13rem of the counter's height. */
+main {
+  --picture-height: max(17rem, 100dvh - 13rem);
+  --picture-width: max(4 * 13.5rem, 100vw);
+  --wall: max(var(--picture-height) * 54 / 205, var(--picture-height) - var(--picture-width) * 151 / 432);
+  display: grid;
+  grid-template: minmax(var(--wall), auto) auto / minmax(0, 1fr);
+}
+
 main > header {
-  position: absolute;
-  inset: 0 0 auto;
+  align-self: start;
   z-index: 1;
   display: flex;
   flex-wrap: wrap;
@@ -25,7 +36,7 @@ main > header {
   align-items: center;
   justify-content: space-between;
   padding: 0.75rem 1.25rem 2rem;
-  background: linear-gradient(#061514e8, #061514b0 55%, #06151400);
+  background: linear-gradient(#061514 calc(100% - var(--wall)), #061514b0 calc(100% - 2.5rem), #06151400);
   pointer-events: none;
 }
 
@@ -34,10 +45,10 @@ h1 { margin: 0; font-size: 1.5rem; font-weight: 400; color: #fdf3d0; }
 hgroup p { margin: 0; color: #cfdcd3; }
 main > header hgroup { flex: 1 1 16rem; }
 
-/* This hangs below the buttons, so that they stay where they are when it comes. */
+/* This is below the buttons, so that they stay where they are when it comes. */
+.own-line { flex: 100%; }
+
 .standing {
-  position: absolute;
-  inset: calc(100% - 1.75rem) 0.75rem auto;
   width: fit-content;
   margin-inline: auto;
   display: flex;
@@ -59,6 +70,7 @@ main > header hgroup { flex: 1 1 16rem; }
   row-gap: 0.6rem;
   height: 100dvh;
   min-height: 28rem;
+  margin-top: calc(-1 * var(--wall));
   padding-bottom: 0.5rem;
   overflow-x: auto;
 }

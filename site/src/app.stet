@@ -96,11 +96,13 @@ view TopBar(on.compare) {
       </button>
     </div>
     if session.report is some(report) {
-      <div class="standing">
-        <span role="status"><Standing report={report}/></span>
-        if session.is_comparing {
-          <button class="small" on.click={session.stop_comparing()}>"Stop"</button>
-        }
+      <div class="own-line">
+        <div class="standing">
+          <span role="status"><Standing report={report}/></span>
+          if session.is_comparing {
+            <button class="small" on.click={session.stop_comparing()}>"Stop"</button>
+          }
+        </div>
       </div>
     }
   </header>

@@ -3,6 +3,7 @@ import shading { Camera2d, Vec2, vec2 }
 import ../kitchen { Hand, JarIndex, jar_count }
 import ../rules/grid
 
+// style.css keeps the top bar off the dressings by these and `counter_front`.
 const least_height = 205.0
 const least_spacing = 108.0
 
