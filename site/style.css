@@ -63,13 +63,14 @@ main > header hgroup { flex: 1 1 16rem; }
 }
 
 /* The picture gives each jar a quarter of its width, so the cards line up with the jars. A narrow
-   window shows two jars, and scrolls sideways to the others. */
+   window shows two jars, and scrolls sideways to the others. It's always tall enough for the picture
+   and the cards, or the jars could be scrolled up under the top bar. */
 .counter {
   display: grid;
   grid-template: minmax(17rem, 1fr) auto / repeat(4, minmax(13.5rem, 1fr));
   row-gap: 0.6rem;
   height: 100dvh;
-  min-height: 28rem;
+  min-height: 29.25rem;
   margin-top: calc(-1 * var(--wall));
   padding-bottom: 0.5rem;
   overflow-x: auto;

@@ -876,13 +876,14 @@ test "on a phone, each of four recipes that are too close to call is apart and u
 
 const windows = [(375, 553), (390, 664), (667, 320), (844, 390), (820, 600), (1280, 800)]
 
-// All of the top bar ends above ten spoonfuls, so no sideways scroll can bring a jar under it.
+// All of the top bar ends above ten spoonfuls, so no scrolling can bring a jar under it.
 fn expect_dressings_in_view(tab: BrowserTab) {
   others = [320, 481, 568, 864, 1024, 1920].flat_map(
     width => [280, 480, 600, 720, 1080].map(height => (width, height))
   )
   for (width, height) in windows + others {
     tab.resize(width, height)
+    tab.scroll_by(css(".counter"), 0, 999)
     surface = tab.bounding_box(css("canvas")).y + on_canvas(tab, 0, 0, 120).1
     parts = tab.bounding_boxes(css("main > header, main > header *"))
     expect parts.size > 10 and parts.filter(part => part.y + part.height > surface) == []
