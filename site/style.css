@@ -62,6 +62,8 @@ main > header hgroup { flex: 1 1 16rem; }
   background: #061514;
 }
 
+.standing button { flex: none; }
+
 /* The picture gives each jar a quarter of its width, so the cards line up with the jars. A narrow
    window shows two jars, and scrolls sideways to the others. It's always tall enough for the picture
    and the cards, or the jars could be scrolled up under the top bar. */

@@ -54,6 +54,14 @@ view Page() {
 }
 
 view TopBar(on.compare) {
+  var is_verdict_put_away = false
+
+  task bring_box_back {
+    run while session.is_comparing
+
+    @is_verdict_put_away = false
+  }
+
   <header>
     <hgroup>
       <h1>"Oil, Vinegar and Mustard"</h1>
@@ -95,12 +103,20 @@ view TopBar(on.compare) {
         <Icon name={icons.tornado}/>"Whisk all"
       </button>
     </div>
-    if session.report is some(report) {
+    if session.report is some(report) and not @is_verdict_put_away {
       <div class="own-line">
         <div class="standing">
           <span role="status"><Standing report={report}/></span>
           if session.is_comparing {
             <button class="small" on.click={session.stop_comparing()}>"Stop"</button>
+          } else {
+            <button
+              class="ghost icon small"
+              aria-label="Put the verdict away"
+              on.click={@is_verdict_put_away = true}
+            >
+              <Icon name={icons.x}/>
+            </button>
           }
         </div>
       </div>

@@ -927,6 +927,49 @@ test "the top bar hides no dressing, before a comparison, during it or with the 
     touch_in(tab, 3, 44, 118)
     tab.finger_up()
     expect tab.attribute("Pause", "aria-pressed") != "true"
+
+    // The page scrolls down to the cards' last buttons, and back up to all of the top bar's.
+    for (way, buttons) in [(1.0, ".jar:last-of-type button"), (-1.0, "main > header button")] {
+      tab.scroll_by(css(".counter"), 0, 999 * way)
+      for box in tab.bounding_boxes(css(buttons)) {
+        expect 0 <= box.x <= F64(width) - box.width and 0 <= box.y <= F64(height) - box.height
+      }
+    }
+  }
+
+  tab.resize(375, 553)
+  expect_verdict_put_away(tab, () => tab.tap("Put the verdict away"))
+}
+
+// Only the box goes, and it's back with the next Start.
+fn expect_verdict_put_away(tab: BrowserTab, press: fn()) {
+  click_each(tab, ["Pause", "Notebook"])
+  (verdict, kept) = (standing(tab), tab.texts(css(".jar, .notebook")))
+  tab.click("Close")
+  press()
+  wait(200ms)
+  expect tab.count(css(".standing")) == 0 and tab.attribute("Pause", "aria-pressed") == "true"
+  tab.click("Notebook")
+  expect tab.texts(css(".jar, .notebook")) == kept
+
+  click_each(tab, ["Close", "Compare"])
+  expect tab.texts(css(".scores h2")) == [verdict] and tab.count(css(".scores tbody tr")) == 4
+  click_each(tab, ["Start"])
+  expect standing(tab) == "Round 1 of 3" and tab.texts(css(".standing button")) == ["Stop"]
+  click_each(tab, ["Stop"])
+  expect tab.is_visible("Put the verdict away")
+}
+
+test "the keyboard puts away the box of a comparison that was stopped" {
+  set_time_limit(8m)
+  tab = open_kitchen()
+  click_each(tab, ["Compare", "Start", "Stop"])
+  for key in ["enter", "space"] {
+    expect_verdict_put_away(tab, () => {
+      tab.focus("Whisk all")
+      tab.press("tab")
+      tab.press(key)
+    })
   }
 }
 
