@@ -656,6 +656,26 @@ test "the form starts from the jars, says why Start is refused, and changes noth
   expect form_amounts(tab) == opening and refusal(tab) == ""
 }
 
+test "Enter on a checkbox does nothing, and Enter on Start starts" {
+  set_time_limit(20m)
+  tab = open_kitchen()
+  wait(9s)
+  tab.click("Compare")
+  expect tab.is_focused("Include jar 1")
+  tab.press("enter")
+  wait(1s)
+  expect tab.is_visible("Compare recipes") and tab.is_checked("Include jar 1")
+  expect standing(tab) == "" and tab.texts(css(".clock")) == List.filled(4, "0:03")
+
+  tab.press("space")
+  expect not tab.is_checked("Include jar 1")
+  tab.press_in("Start", "enter")
+  wait(1s)
+  expect standing(tab) == "Round 1 of 3" and disabled_buttons(tab) == [1, 8, 8, 8]
+  expect tab.count(css("dialog")) == 0 and marked_jars(tab) == []
+  expect tab.texts(css(".clock"))[0] == "0:04"
+}
+
 fn disabled_buttons(tab: BrowserTab) -> List<Int> {
   [1, 2, 3, 4].map(jar => tab.count(css(".jar:nth-of-type({jar}) button:disabled")))
 }
