@@ -676,6 +676,27 @@ test "Enter on a checkbox does nothing, and Enter on Start starts" {
   expect tab.texts(css(".clock"))[0] == "0:04"
 }
 
+test "no key starts a comparison from any of the form's controls but Start" {
+  set_time_limit(20m)
+  key = each("enter", "space")
+  tab = open_kitchen()
+  tab.click("Pause")
+  tab.click("Compare")
+
+  // The form is opened afresh for each control, so that Start is never refused.
+  for stop in 0..tab.count(css("form :is(input, select, textarea, button):enabled")) {
+    for _ in 0..stop { tab.press("tab") }
+    is_start = tab.is_focused("Start")
+    tab.press(key)
+    wait(50ms)
+    expect (standing(tab) != "") == is_start
+    if tab.is_visible("Close") { tab.click("Close") }
+    tab.click("Compare")
+  }
+
+  expect standing(tab) == "Round 1 of 3"
+}
+
 fn disabled_buttons(tab: BrowserTab) -> List<Int> {
   [1, 2, 3, 4].map(jar => tab.count(css(".jar:nth-of-type({jar}) button:disabled")))
 }
