@@ -682,14 +682,17 @@ test "no key starts a comparison from any of the form's controls but Start" {
   tab = open_kitchen()
   tab.click("Pause")
   tab.click("Compare")
+  var controls = List<Text>()
+  for _ in 0..tab.count(css("form :is(input, select, textarea, button):enabled")) {
+    controls.push(tab.name_of(css(":focus")))
+    tab.press("tab")
+  }
 
   // The form is opened afresh for each control, so that Start is never refused.
-  for stop in 0..tab.count(css("form :is(input, select, textarea, button):enabled")) {
-    for _ in 0..stop { tab.press("tab") }
-    is_start = tab.is_focused("Start")
-    tab.press(key)
+  for control in controls {
+    tab.press_in(control, key)
     wait(50ms)
-    expect (standing(tab) != "") == is_start
+    expect (standing(tab) != "") == (control == "Start")
     if tab.is_visible("Close") { tab.click("Close") }
     tab.click("Compare")
   }

@@ -23,7 +23,8 @@ pub view Compare(on.close) {
 
   <dialog.Dialog class="compare" aria-label="Compare" on.close={on.close()}>
     if session.report is some(report) { <Scores report={report} on.close={on.close()}/> }
-    <form on.submit={start()}>
+    // The form has no submit button, since Enter in any of its fields would press that.
+    <form>
       <h2>"Compare recipes"</h2>
       <p class="muted">
         "Each round replaces what's in the chosen jars with fresh batches, and whisks them."
@@ -52,7 +53,13 @@ pub view Compare(on.close) {
       <footer>
         <p id="refusal" class="warning" role="status">{@refusal else ""}</p>
         <button type="button" on.click={on.close()}>"Close"</button>
-        <button class="primary" disabled={@refusal is not none} aria-describedby="refusal">
+        <button
+          type="button"
+          class="primary"
+          disabled={@refusal is not none}
+          aria-describedby="refusal"
+          on.click={start()}
+        >
           "Start"
         </button>
       </footer>
