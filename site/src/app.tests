@@ -1114,6 +1114,7 @@ test "the notebook's note names every way to start a routine, and every way to s
   tab.click("Notebook")
   expect tab.has_text(css(".notebook"), "(from Whisk, Whisk all, Compare or an automatic round)")
   expect tab.has_text(css(".notebook"), "nothing added or taken out and nobody taking hold")
+  expect tab.has_text(css(".notebook"), "no held whisk has been in the dressing since")
 }
 
 // ## Looks

@@ -47,7 +47,7 @@ pub view Results(entries: [Entry], on.close) {
     <p class="muted">
       "Standard means that the last whisking was the routine (from Whisk, Whisk all, Compare or an "
       "automatic round), begun on the whole recipe and run to its end with nothing added or taken "
-      "out and nobody taking hold."
+      "out and nobody taking hold, and that no held whisk has been in the dressing since."
     </p>
     <data_table.Table
       table={@times}
