@@ -1,5 +1,8 @@
 # Reviews
 
+The four bugs below have been fixed, and the owner has answered the questions. README.md has the
+rules that came of them.
+
 ## 2027-01-08, at e2023d1
 
 Recipes are oil, vinegar, mustard. Both bugs were seen on the page, in Chromium.

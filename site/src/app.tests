@@ -468,6 +468,19 @@ test "nothing happens during a pause" {
   expect not tab.texts(css(".droplets")).has("1 droplet")
 }
 
+test "the kitchen stands still in a hidden tab, and doesn't catch up afterward" {
+  set_time_limit(8m)
+  tab = open_kitchen()
+  for jar in 1..=3 { tab.click("Empty jar {jar}") }
+  wait(8s)
+  expect tab.texts(css(".clock"))[3] == "0:01"
+  tab.hide()
+  wait(10s)
+  tab.show()
+  wait(1s)
+  expect tab.texts(css(".clock"))[3] == "0:02"
+}
+
 test "a card agrees with its jar during a pause, whichever step that comes at" {
   set_time_limit(8m)
   tab = open_kitchen()
