@@ -1,55 +1,24 @@
 // Which times are Standard and which are Custom, as the cards and the notebook give them.
 import shading { vec2 }
+import ./cook { card, in_dressing, in_neck, kitchen_with, opening_race, rows_of, run, run_until }
 import ./jar { steps_per_second }
-import ./kitchen { Hand, JarIndex, Kitchen, jar_count }
+import ./kitchen { Hand, JarIndex, Kitchen }
 import ./notebook { Entry }
 import ./rules/whisking { Kind }
 
-// A fresh page's kitchen. The jars that a test doesn't use are emptied, to make it quicker.
-fn opening_race(used: [Int]) -> Kitchen {
-  var kitchen = Kitchen()
-  kitchen.obey(:whisk_all)
-  for jar in 0..jar_count {
-    if not used.has(jar) { kitchen.obey(:empty(jar)) }
-  }
+fn clock(kitchen: Kitchen, jar: JarIndex) -> Int? { card(kitchen, jar).stopwatch.time() }
 
-  kitchen
-}
-
-fn run(edit kitchen: Kitchen, steps: Int, hand: Hand? = none) {
-  for _ in 0..steps { kitchen.step(hand) }
-}
-
-fn in_dressing(jar: JarIndex) -> Hand { Hand { jar, at: vec2(44, 48) } }
-
-fn in_neck(jar: JarIndex) -> Hand { Hand { jar, at: vec2(44, 138) } }
-
-fn clock(kitchen: Kitchen, jar: JarIndex) -> Int? { kitchen.readings()[jar].stopwatch.time() }
-
-fn is_marked(kitchen: Kitchen, jar: JarIndex) -> Bool { kitchen.readings()[jar].is_custom }
-
-fn run_until_clock_shows(edit kitchen: Kitchen, jar: JarIndex, seconds: Int) {
-  for _ in 0..60 * steps_per_second {
-    if clock(kitchen, jar) == seconds * steps_per_second { return }
-    kitchen.step(none)
-  }
-
-  panic("the clock never showed that")
-}
-
-fn rows_of(kitchen: Kitchen, jar: JarIndex) -> List<Entry> {
-  kitchen.results().filter(entry => entry.recipe == kitchen.readings()[jar].recipe)
-}
+fn is_marked(kitchen: Kitchen, jar: JarIndex) -> Bool { card(kitchen, jar).is_custom }
 
 // The card gives this kind at each step that it shows a time. Once the clock stops, the recipe's
 // only row has that kind and that time.
 fn expect_first_time(edit kitchen: Kitchen, jar: JarIndex, kind: Kind) {
   for _ in 0..200 * steps_per_second {
-    reading = kitchen.readings()[jar]
+    reading = card(kitchen, jar)
     expect reading.is_custom == (kind == :custom and reading.stopwatch.time() is not none)
     if reading.stopwatch is :stopped(time) {
       row = Entry { recipe: reading.recipe, kind, tries: 1, latest: time, longest: time }
-      expect rows_of(kitchen, jar) == [row]
+      expect rows_of(kitchen, reading.recipe) == [row]
       return
     }
 
@@ -62,7 +31,7 @@ fn expect_first_time(edit kitchen: Kitchen, jar: JarIndex, kind: Kind) {
 test "a dip makes its own jar's clock Custom, and no other" {
   set_time_limit(5m)
   var kitchen = opening_race([2, 3])
-  run_until_clock_shows(edit kitchen, 2, 10)
+  run_until(edit kitchen, now => clock(now, 2) == 10 * steps_per_second, most_seconds: 60)
   run(edit kitchen, 12, hand: in_dressing(2))
   run(edit kitchen, 6)
   expect clock(kitchen, 2) is some(0..=6) and clock(kitchen, 3) == 618
@@ -119,7 +88,7 @@ test "a routine isn't over until its whisk has left the dressing" {
 test "a press in the neck leaves a Standard clock alone, even if it cancels a new routine" {
   set_time_limit(5m)
   var kitchen = opening_race([2])
-  run_until_clock_shows(edit kitchen, 2, 10)
+  run_until(edit kitchen, now => clock(now, 2) == 10 * steps_per_second, most_seconds: 60)
   if each(false, true) { kitchen.obey(:whisk(2)) }
   run(edit kitchen, 30, hand: in_neck(2))
   expect clock(kitchen, 2) == 630
@@ -143,9 +112,9 @@ test "a stir that's too light to blend a jar leaves its time Standard" {
   run(edit kitchen, 10 * steps_per_second)
 
   run(edit kitchen, 20, hand: Hand { jar: 0, at: vec2(44, 105) })
-  expect kitchen.readings()[0].stopwatch is :stirred(_, _)
+  expect card(kitchen, 0).stopwatch is :stirred(_, _)
   run(edit kitchen, 5 * steps_per_second)
-  expect kitchen.readings()[0].stopwatch is :stopped(_)
+  expect card(kitchen, 0).stopwatch is :stopped(_)
   expect clock(kitchen, 0) == time and not is_marked(kitchen, 0) and kitchen.results() == rows
 }
 
@@ -160,7 +129,7 @@ test "a Custom final time keeps its mark until a routine replaces it" {
   kitchen.obey(:whisk(0))
   for _ in 0..8 * steps_per_second {
     kitchen.step(none)
-    expect is_marked(kitchen, 0) == (kitchen.readings()[0].stopwatch.final_time() == time)
+    expect is_marked(kitchen, 0) == (card(kitchen, 0).stopwatch.final_time() == time)
   }
 
   expect not is_marked(kitchen, 0)
@@ -186,7 +155,7 @@ test "a Custom clock that stops before a new routine arrives is written down as 
 test "Whisk all gives a Standard time at any depth" {
   set_time_limit(5m)
   spoons = each(1..=5)
-  var kitchen = opening_race([])
+  var kitchen = kitchen_with([])
   for _ in 0..spoons {
     kitchen.obey(:add(0, :vinegar))
     kitchen.obey(:add(0, :oil))

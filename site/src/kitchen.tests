@@ -1,19 +1,22 @@
+// The kitchen as a whole: pouring, Whisk all, the automatic round and the notebook.
 import shading { vec2 }
-import ./rules/samples { counted }
+import ./cook { counted_in, in_dressing, is_stopped, kitchen_with, run, run_until }
 
-fn run(edit kitchen: Kitchen, steps: Int, hand: Hand? = none) {
-  for _ in 0..steps { kitchen.step(hand) }
+// The first jar holds a fresh batch, and the others are empty.
+fn kitchen_of(recipe: Recipe, seed: u32 = 1) -> Kitchen {
+  var kitchen = kitchen_with([])
+  kitchen.jars[0] = Jar(recipe, seed)
+  kitchen
 }
 
-fn bare_kitchen() -> Kitchen {
-  var kitchen = Kitchen()
-  for jar in 0..jar_count { kitchen.obey(:empty(jar)) }
-  kitchen
+fn final_time(kitchen: Kitchen, index: JarIndex) -> Int {
+  :stopped(time) = kitchen.jars[index].stopwatch else panic("the clock hasn't stopped")
+  time
 }
 
 test "spoonfuls arrive in full and in the right jar, even while it's being whisked" {
   set_time_limit(120s)
-  var kitchen = bare_kitchen()
+  var kitchen = kitchen_with([])
   for ingredient in [Ingredient.mustard, :vinegar, :oil, :mustard, :oil] {
     kitchen.obey(:add(2, ingredient))
   }
@@ -23,15 +26,13 @@ test "spoonfuls arrive in full and in the right jar, even while it's being whisk
 
   // The first spoonful of mustard was refused, as the jar was dry.
   expect kitchen.jars[2].recipe == Recipe { oil: 2, vinegar: 1, mustard: 1 }
-  amounts = counted(kitchen.jars[2].mix)
-  expect (amounts.oil, amounts.vinegar, amounts.mustard) == (2112, 1056, 1600)
+  expect counted_in(kitchen, 2) == (2112, 1056, 1600)
   expect kitchen.jars.map(jar => jar.depth()) == [0, 0, 36, 0]
 }
 
 test "wild whisking spills nothing from a jar that's filled to the brim" {
   set_time_limit(120s)
-  var kitchen = bare_kitchen()
-  kitchen.jars[0] = Jar(Recipe { oil: 4, vinegar: 4, mustard: 5 }, 7)
+  var kitchen = kitchen_of(Recipe { oil: 4, vinegar: 4, mustard: 5 }, seed: 7)
   for _ in 0..3 {
     for ingredient in Ingredient.all { kitchen.obey(:add(0, ingredient)) }
   }
@@ -42,14 +43,12 @@ test "wild whisking spills nothing from a jar that's filled to the brim" {
     run(edit kitchen, 5, hand: Hand { jar: 0, at })
   }
 
-  amounts = counted(kitchen.jars[0].mix)
-  expect (amounts.oil, amounts.vinegar, amounts.mustard) == (5280, 5280, 9600)
+  expect counted_in(kitchen, 0) == (5280, 5280, 9600)
 }
 
 test "the whisks come back to an idle kitchen, but not while a jar is being timed" {
   set_time_limit(120s)
-  var kitchen = bare_kitchen()
-  kitchen.jars[0] = Jar(Recipe { oil: 3, vinegar: 4, mustard: 3 }, 1)
+  var kitchen = kitchen_of(Recipe { oil: 3, vinegar: 4, mustard: 3 })
   kitchen.idle_steps = patience - 60
   run(edit kitchen, 59)
   expect kitchen.jars[0].agitation == 0
@@ -63,8 +62,7 @@ test "the whisks come back to an idle kitchen, but not while a jar is being time
 
 test "studying holds off a round that's due, and the next is Standard and 25 seconds later" {
   set_time_limit(5m)
-  var kitchen = bare_kitchen()
-  kitchen.jars[0] = Jar(Recipe { oil: 1, vinegar: 1, mustard: 0 }, 1)
+  var kitchen = kitchen_of(Recipe { oil: 1, vinegar: 1, mustard: 0 })
   kitchen.idle_steps = patience
   kitchen.step(none, is_studied: true)
   run(edit kitchen, 25 * steps_per_second)
@@ -72,13 +70,13 @@ test "studying holds off a round that's due, and the next is Standard and 25 sec
 
   kitchen.step(none)
   expect kitchen.jars.all(jar => jar.whisk.routine_left > 0)
-  run_until_stopped(edit kitchen, 0)
+  run_until(edit kitchen, now => is_stopped(now, 0))
   expect kitchen.results().map(entry => entry.kind) == [:standard]
 }
 
 test "studying changes nothing in pouring, a routine or a clock" {
   set_time_limit(5m)
-  var studied = bare_kitchen(), ignored = bare_kitchen()
+  var studied = kitchen_with([]), ignored = kitchen_with([])
   for order in [Order.add(0, :vinegar), :add(0, :oil), :whisk(0)] {
     studied.obey(order)
     ignored.obey(order)
@@ -91,11 +89,6 @@ test "studying changes nothing in pouring, a routine or a clock" {
   }
 
   expect studied.results().size == 1 and studied.results() == ignored.results()
-}
-
-fn final_time(kitchen: Kitchen, index: JarIndex) -> Int {
-  :stopped(time) = kitchen.jars[index].stopwatch else panic("the clock hasn't stopped")
-  time
 }
 
 test "the notebook has both times of a dead heat, and none from a jar that was disturbed" {
@@ -144,28 +137,15 @@ test "Whisk all gives equally full jars the same strokes, wherever their whisks 
   expect 360 < stirred < 390
 }
 
-fn run_until_stopped(edit kitchen: Kitchen, index: JarIndex) {
-  for _ in 0..120 * steps_per_second {
-    kitchen.step(none)
-    if kitchen.jars[index].stopwatch is :stopped(_) { return }
-  }
-
-  panic("it has no final time after two minutes")
-}
-
-// The middle of a dressing of eight spoonfuls.
-fn dip_in(jar: JarIndex) -> Hand { Hand { jar, at: vec2(44, 48) } }
-
 test "a dip after the opening race leaves the race's row as it was" {
   set_time_limit(5m)
-  var kitchen = Kitchen()
-  for jar in [0, 1, 3] { kitchen.obey(:empty(jar)) }
+  var kitchen = kitchen_with([2])
   kitchen.obey(:whisk_all)
-  run_until_stopped(edit kitchen, 2)
+  run_until(edit kitchen, now => is_stopped(now, 2))
   raced = kitchen.results()[0]
   expect raced.tries == 1 and raced.latest / steps_per_second == 43
 
-  run(edit kitchen, 30, hand: dip_in(2))
+  run(edit kitchen, 30, hand: in_dressing(2))
   run(edit kitchen, 10 * steps_per_second)
   expect kitchen.results()[0] == raced
   expect kitchen.results().map(entry => entry.kind) == [:standard, :custom]
@@ -178,8 +158,7 @@ type Meddlings = List<Meddling> where it.size <= 6
 test "no whisking that a hand ends adds to a routine's row" (meddlings: Meddlings, last_x: u8) {
   set_time_limit(20m)
   plain = Recipe { oil: 1, vinegar: 1, mustard: 0 }
-  var kitchen = bare_kitchen()
-  kitchen.jars[0] = Jar(plain, 1)
+  var kitchen = kitchen_of(plain)
   kitchen.notebook.record(plain, :standard, 600)
   raced = kitchen.results()[0]
 
@@ -196,6 +175,6 @@ test "no whisking that a hand ends adds to a routine's row" (meddlings: Meddling
   }
 
   run(edit kitchen, 60)
-  if kitchen.jars[0].stopwatch is :running(_) { run_until_stopped(edit kitchen, 0) }
+  if kitchen.jars[0].stopwatch is :running(_) { run_until(edit kitchen, now => is_stopped(now, 0)) }
   expect kitchen.results()[0] == raced
 }

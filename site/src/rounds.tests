@@ -4,12 +4,13 @@ import ./comparing/comparison { Report }
 import ./comparing/outcome { Outcome }
 import ./comparing/plan { Choice, Length, Plan }
 import ./comparing/verdict { Verdict }
+import ./cook {
+  card, cells_in, counted_in, is_stopped, kitchen_with, opening_race, rows_of, run, run_until,
+}
 import ./jar { steps_per_second }
 import ./kitchen { Hand, JarIndex, Kitchen, jar_count }
 import ./notebook { Entry }
 import ./recipe { Ingredient, Recipe }
-import ./rules/dressing { vinegar }
-import ./rules/grid
 import ./rules/whisking { Kind }
 import ./snapshot { Cell }
 
@@ -27,71 +28,40 @@ fn plan_for(recipes: [Recipe], length: Length = :short) -> Plan {
   Plan { choices, length }
 }
 
-// Two seconds after a fresh start. The jars in `emptied` would only make a test slower.
-fn comparing(recipes: [Recipe], emptied: [JarIndex] = [2, 3]) -> Kitchen {
-  var kitchen = Kitchen()
-  kitchen.obey(:whisk_all)
-  for jar in emptied { kitchen.obey(:empty(jar)) }
+// The comparison starts two seconds into the opening race.
+fn comparing(recipes: [Recipe], kept: [JarIndex] = [0, 1]) -> Kitchen {
+  var kitchen = opening_race(kept)
   run(edit kitchen, 2 * steps_per_second)
   kitchen.obey(:compare(plan_for(recipes)))
   kitchen
 }
 
-fn run(edit kitchen: Kitchen, steps: Int, hand: Hand? = none, is_studied: Bool = false) {
-  for _ in 0..steps { kitchen.step(hand, is_studied: is_studied) }
-}
-
-fn run_until(edit kitchen: Kitchen, is_done: fn(Kitchen) -> Bool, is_studied: Bool = false) {
-  for _ in 0..600 * steps_per_second {
-    if is_done(kitchen) { return }
-    kitchen.step(none, is_studied: is_studied)
-  }
-
-  panic("that didn't happen in ten minutes")
-}
-
 fn shown(kitchen: Kitchen) -> Report { kitchen.report() else panic("nothing has been compared") }
+
+fn finish_comparing(edit kitchen: Kitchen) {
+  run_until(edit kitchen, now => shown(now).round is none, most_seconds: 600)
+}
 
 fn outcomes(kitchen: Kitchen, jar: JarIndex) -> List<Outcome> { shown(kitchen).table[jar].outcomes }
 
-fn is_stopped(kitchen: Kitchen, jar: JarIndex) -> Bool {
-  kitchen.readings()[jar].stopwatch is :stopped(_)
-}
-
 fn is_at_rest(kitchen: Kitchen, jar: JarIndex) -> Bool {
-  kitchen.readings()[jar].stopwatch is :running(10..=10_800)
-}
-
-fn rows_of(kitchen: Kitchen, recipe: Recipe) -> List<Entry> {
-  kitchen.results().filter(entry => entry.recipe == recipe)
-}
-
-fn cells_in(kitchen: Kitchen, jar: JarIndex) -> List<Cell> {
-  kitchen.cells()[jar * grid.cell_count..(jar + 1) * grid.cell_count].map(bits => Cell { bits })
-}
-
-fn counted(cells: [Cell]) -> (Int, Int, F32) {
-  (
-    cells.count(cell => cell.is_oil()),
-    cells.count(cell => cell.content() == vinegar),
-    cells.sum(cell => cell.coat() + cell.loose()),
-  )
+  card(kitchen, jar).stopwatch is :running(10..=10_800)
 }
 
 test "each round has fresh batches, and the table agrees with the notebook" {
   set_time_limit(20m)
-  var kitchen = comparing([oily, sharp], emptied: [3]), whisked = List<List<Cell>>()
+  var kitchen = comparing([oily, sharp], kept: [0, 1, 2]), whisked = List<List<Cell>>()
   for round in 1..=3 {
     run_until(edit kitchen, now => shown(now).round == round)
     expect kitchen.readings()[..2].all(one => one.sizes.size == 1 and one.stopwatch == :unset)
     run_until(edit kitchen, now => is_at_rest(now, 1))
-    expect counted(cells_in(kitchen, 0)) == (6336, 2112, 0)
-    expect counted(cells_in(kitchen, 1)) == (2112, 2112, 1600)
+    expect counted_in(kitchen, 0) == (6336, 2112, 0)
+    expect counted_in(kitchen, 1) == (2112, 2112, 1600)
     expect not whisked.has(cells_in(kitchen, 1))
     whisked.push(cells_in(kitchen, 1))
   }
 
-  run_until(edit kitchen, now => shown(now).round is none)
+  finish_comparing(edit kitchen)
   expect Verdict.of(shown(kitchen).table) == :lasts_longest(sharp)
   for jar, recipe in [oily, sharp] {
     times = outcomes(kitchen, jar).map(one => if one is :separated(time) { Int(time) } else { -1 })
@@ -104,7 +74,7 @@ test "each round has fresh batches, and the table agrees with the notebook" {
   // Of the opening race only jar 3 has a row, and its time is still on its card.
   [third] = rows_of(kitchen, Recipe { oil: 4, vinegar: 4, mustard: 2 }) else panic("it has no row")
   expect kitchen.results().size == 3 and third.tries == 1 and third.latest / steps_per_second == 43
-  expect kitchen.readings()[2].stopwatch == :stopped(third.latest)
+  expect card(kitchen, 2).stopwatch == :stopped(third.latest)
 }
 
 fn meddle(edit kitchen: Kitchen) {
@@ -125,15 +95,15 @@ fn meddle(edit kitchen: Kitchen) {
 
 test "nothing that the cook does changes the table, and Whisk all whisks the other jars" {
   set_time_limit(20m)
-  var left_alone = comparing([oily, sharp]), kitchen = comparing([oily, sharp], emptied: [])
+  var left_alone = comparing([oily, sharp]), kitchen = comparing([oily, sharp], kept: [0, 1, 2, 3])
   run(edit kitchen, 2 * steps_per_second)
   meddle(edit kitchen)
-  run_until(edit kitchen, now => now.readings()[1].stopwatch == :running(400))
+  run_until(edit kitchen, now => card(now, 1).stopwatch == :running(400))
   meddle(edit kitchen)
   for jar in 2..4 { kitchen.obey(:empty(jar)) }
 
-  run_until(edit left_alone, now => shown(now).round is none)
-  run_until(edit kitchen, now => shown(now).round is none)
+  finish_comparing(edit left_alone)
+  finish_comparing(edit kitchen)
   expect shown(kitchen) == shown(left_alone) and outcomes(kitchen, 1).size == 3
 }
 
@@ -141,7 +111,7 @@ test "after Stop the unfinished round counts for nobody, and the jars carry on" 
   set_time_limit(20m)
   var kitchen = comparing([oily, sharp])
   run_until(edit kitchen, now => shown(now).round == 2 and is_stopped(now, 0))
-  :running(time) = kitchen.readings()[1].stopwatch else panic("jar 2 has separated")
+  :running(time) = card(kitchen, 1).stopwatch else panic("jar 2 has separated")
 
   kitchen.obey(:stop)
   stopped = shown(kitchen)
@@ -150,7 +120,7 @@ test "after Stop the unfinished round counts for nobody, and the jars carry on" 
   expect Verdict.of(stopped.table) == :too_few_rounds
 
   kitchen.step(none)
-  expect kitchen.readings()[1].stopwatch == :running(time + 1)
+  expect card(kitchen, 1).stopwatch == :running(time + 1)
   run_until(edit kitchen, now => is_stopped(now, 1))
   expect kitchen.results().map(row => (row.recipe, row.kind, row.tries))
     == [(oily, Kind.standard, 2), (sharp, Kind.standard, 2)]
@@ -162,7 +132,7 @@ test "after Stop the unfinished round counts for nobody, and the jars carry on" 
 
   // The next Start clears the table, unless it's refused.
   kitchen.obey(:compare(plan_for([plain, plain])))
-  expect shown(kitchen) == stopped and kitchen.readings()[0].recipe.oil == 6
+  expect shown(kitchen) == stopped and card(kitchen, 0).recipe.oil == 6
   kitchen.obey(:compare(plan_for([plain, sharp, oily], length: :long)))
   expect shown(kitchen).table.map(series => series.outcomes.size) == [0, 0, 0]
   expect shown(kitchen).round == 1 and shown(kitchen).rounds == 5
@@ -185,29 +155,28 @@ test "a recipe that outlasts every round has no final time, and its clock runs o
   set_time_limit(20m)
   thick = Recipe { oil: 1, vinegar: 1, mustard: 6 }
   var kitchen = comparing([thick, plain])
-  run_until(edit kitchen, now => shown(now).round is none)
+  finish_comparing(edit kitchen)
   expect outcomes(kitchen, 0) == List.filled(3, :out_of_time)
   expect shown(kitchen).table[0].typical() == :out_of_time
   expect Verdict.of(shown(kitchen).table) == :lasts_longest(thick)
 
-  expect kitchen.readings()[0].stopwatch == :running(180 * steps_per_second)
+  expect card(kitchen, 0).stopwatch == :running(180 * steps_per_second)
   kitchen.step(none)
-  expect kitchen.readings()[0].stopwatch == :running(180 * steps_per_second + 1)
-  expect not kitchen.readings()[0].is_separated() and rows_of(kitchen, thick) == []
+  expect card(kitchen, 0).stopwatch == :running(180 * steps_per_second + 1)
+  expect not card(kitchen, 0).is_separated() and rows_of(kitchen, thick) == []
 }
 
 test "Start drops a spoonful that's still to come, and a whisk that's being held" {
   set_time_limit(5m)
-  var kitchen = Kitchen()
-  for jar in 2..4 { kitchen.obey(:empty(jar)) }
+  var kitchen = kitchen_with([0, 1])
   kitchen.obey(:add(0, :oil))
   hand = Hand { jar: 0, at: vec2(44, 20) }
   run(edit kitchen, 40, hand: hand)
 
   kitchen.obey(:compare(plan_for([plain, sharp])))
   run(edit kitchen, 8 * steps_per_second, hand: hand)
-  expect counted(cells_in(kitchen, 0)) == (1056, 1056, 0)
-  expect is_at_rest(kitchen, 0) and not kitchen.readings()[0].is_custom
+  expect counted_in(kitchen, 0) == (1056, 1056, 0)
+  expect is_at_rest(kitchen, 0) and not card(kitchen, 0).is_custom
 }
 
 test "a routine outlives Stop, and the automatic round comes back" {
@@ -228,8 +197,7 @@ test "a routine outlives Stop, and the automatic round comes back" {
 test "nothing is timed or written down until the routines' whisks have left the dressings" {
   set_time_limit(5m)
   (age, mustard) = each((2447, 3), (4667, 1))
-  var kitchen = Kitchen()
-  for jar in 0..jar_count { kitchen.obey(:empty(jar)) }
+  var kitchen = kitchen_with([])
   run(edit kitchen, age)
   kitchen.obey(:compare(plan_for([Recipe { ..plain, mustard }, plain])))
 
