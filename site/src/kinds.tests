@@ -1,9 +1,12 @@
 // Which times are Standard and which are Custom, as the cards and the notebook give them.
 import shading { vec2 }
-import ./cook { card, in_dressing, in_neck, kitchen_with, opening_race, rows_of, run, run_until }
+import ./cook {
+  card, in_dressing, in_neck, is_stopped, kitchen_with, opening_race, rows_of, run, run_until,
+}
 import ./jar { steps_per_second }
-import ./kitchen { Hand, JarIndex, Kitchen }
+import ./kitchen { Hand, JarIndex, Kitchen, kitchen_with_row }
 import ./notebook { Entry }
+import ./recipe { Recipe }
 import ./rules/whisking { Kind }
 
 fn clock(kitchen: Kitchen, jar: JarIndex) -> Int? { card(kitchen, jar).stopwatch.time() }
@@ -207,4 +210,47 @@ test "a whisk that's held in the neck until the jar separates leaves the race as
   expect kitchen.results().map(row => (row.recipe.mustard, row.latest / steps_per_second))
     == [(0, 13), (1, 19), (2, 43)]
   expect kitchen.results().all(row => row.kind == :standard)
+}
+
+test "a dip after the opening race leaves the race's row as it was" {
+  set_time_limit(5m)
+  var kitchen = kitchen_with([2])
+  kitchen.obey(:whisk_all)
+  run_until(edit kitchen, now => is_stopped(now, 2))
+  raced = kitchen.results()[0]
+  expect raced.tries == 1 and raced.latest / steps_per_second == 43
+
+  run(edit kitchen, 30, hand: in_dressing(2))
+  run(edit kitchen, 10 * steps_per_second)
+  expect kitchen.results()[0] == raced
+  expect kitchen.results().map(entry => entry.kind) == [:standard, :custom]
+}
+
+type Meddling = whisk | whisk_all | hold(x: u8, y: u8) | rest
+type Meddlings = List<Meddling> where it.size <= 6
+
+// The hand has the last word here, so no routine is ever whole.
+test "no whisking that a hand ends adds to a routine's row" (meddlings: Meddlings, last_x: u8) {
+  set_time_limit(20m)
+  var kitchen = kitchen_with_row(Recipe { oil: 1, vinegar: 1, mustard: 0 }, 600)
+  raced = kitchen.results()[0]
+
+  for meddling in meddlings + [Meddling.hold(last_x, 0)] {
+    if meddling == :whisk { kitchen.obey(:whisk(0)) }
+    if meddling == :whisk_all { kitchen.obey(:whisk_all) }
+    hand: Hand? = if meddling is :hold(x, y) {
+      Hand { jar: 0, at: vec2(F32(x), F32(y)) }
+    } else {
+      none
+    }
+
+    run(edit kitchen, 40, hand: hand)
+  }
+
+  run(edit kitchen, 60)
+  if card(kitchen, 0).stopwatch is :running(_) {
+    run_until(edit kitchen, now => is_stopped(now, 0))
+  }
+
+  expect kitchen.results()[0] == raced
 }

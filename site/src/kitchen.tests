@@ -1,11 +1,19 @@
 // The kitchen as a whole: pouring, Whisk all, the automatic round and the notebook.
 import shading { vec2 }
-import ./cook { counted_in, in_dressing, is_stopped, kitchen_with, run, run_until }
+import ./cook { counted_in, is_stopped, kitchen_with, run, run_until }
 
 // The first jar holds a fresh batch, and the others are empty.
 fn kitchen_of(recipe: Recipe, seed: u32 = 1) -> Kitchen {
   var kitchen = kitchen_with([])
   kitchen.jars[0] = Jar(recipe, seed)
+  kitchen
+}
+
+// The same, with a Standard time already in the notebook. This is here because it needs the
+// kitchen's private fields.
+pub fn kitchen_with_row(recipe: Recipe, time: Size) -> Kitchen {
+  var kitchen = kitchen_of(recipe)
+  kitchen.notebook.record(recipe, :standard, time)
   kitchen
 }
 
@@ -135,46 +143,4 @@ test "Whisk all gives equally full jars the same strokes, wherever their whisks 
 
   // They last for a little over six seconds.
   expect 360 < stirred < 390
-}
-
-test "a dip after the opening race leaves the race's row as it was" {
-  set_time_limit(5m)
-  var kitchen = kitchen_with([2])
-  kitchen.obey(:whisk_all)
-  run_until(edit kitchen, now => is_stopped(now, 2))
-  raced = kitchen.results()[0]
-  expect raced.tries == 1 and raced.latest / steps_per_second == 43
-
-  run(edit kitchen, 30, hand: in_dressing(2))
-  run(edit kitchen, 10 * steps_per_second)
-  expect kitchen.results()[0] == raced
-  expect kitchen.results().map(entry => entry.kind) == [:standard, :custom]
-}
-
-type Meddling = whisk | whisk_all | hold(x: u8, y: u8) | rest
-type Meddlings = List<Meddling> where it.size <= 6
-
-// The hand has the last word here, so no routine is ever whole.
-test "no whisking that a hand ends adds to a routine's row" (meddlings: Meddlings, last_x: u8) {
-  set_time_limit(20m)
-  plain = Recipe { oil: 1, vinegar: 1, mustard: 0 }
-  var kitchen = kitchen_of(plain)
-  kitchen.notebook.record(plain, :standard, 600)
-  raced = kitchen.results()[0]
-
-  for meddling in meddlings + [Meddling.hold(last_x, 0)] {
-    if meddling == :whisk { kitchen.obey(:whisk(0)) }
-    if meddling == :whisk_all { kitchen.obey(:whisk_all) }
-    hand: Hand? = if meddling is :hold(x, y) {
-      Hand { jar: 0, at: vec2(F32(x), F32(y)) }
-    } else {
-      none
-    }
-
-    run(edit kitchen, 40, hand: hand)
-  }
-
-  run(edit kitchen, 60)
-  if kitchen.jars[0].stopwatch is :running(_) { run_until(edit kitchen, now => is_stopped(now, 0)) }
-  expect kitchen.results()[0] == raced
 }

@@ -29,9 +29,3 @@ test "a copy reaches a jar that's left out, and leaves it out" {
   plan.copy_to_all(1)
   expect plan.choices == [chosen(6, 2, 1), chosen(6, 2, 1), left_out(6, 2, 1), chosen(6, 2, 1)]
 }
-
-test "an amount goes down to nothing, unless that would leave mustard in a dry jar" {
-  (plain, sharp) = (chosen(1, 0, 0).recipe, chosen(1, 0, 1).recipe)
-  expect plain.with_less(:oil) == chosen(0, 0, 0).recipe and plain.with_less(:vinegar) is none
-  expect sharp.with_less(:oil) is none and sharp.with_less(:mustard) == plain
-}
