@@ -4,6 +4,7 @@ import shading { vec2 }
 import ./jar { steps_per_second }
 import ./kitchen { Hand, JarIndex, Kitchen, jar_count }
 import ./notebook { Entry }
+import ./page/wording
 import ./reading { Reading }
 import ./recipe { Ingredient, Recipe }
 import ./rules/dressing { vinegar }
@@ -65,6 +66,12 @@ pub fn run_until(
 // ## Looking
 
 pub fn card(kitchen: Kitchen, jar: JarIndex) -> Reading { kitchen.readings()[jar] }
+
+// Such as "Separated after, 0:13".
+pub fn card_says(kitchen: Kitchen, jar: JarIndex) -> Text {
+  reading = card(kitchen, jar)
+  "{wording.verdict(reading)}, {wording.clock(reading)}"
+}
 
 pub fn is_stopped(kitchen: Kitchen, jar: JarIndex) -> Bool {
   card(kitchen, jar).stopwatch is :stopped(_)

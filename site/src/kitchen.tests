@@ -1,6 +1,6 @@
 // The kitchen as a whole: pouring, Whisk all, the automatic round and the notebook.
 import shading { vec2 }
-import ./cook { counted_in, is_stopped, kitchen_with, run, run_until }
+import ./cook { add_spoonfuls, card_says, counted_in, is_stopped, kitchen_with, run, run_until }
 
 // The first jar holds a fresh batch, and the others are empty.
 fn kitchen_of(recipe: Recipe, seed: u32 = 1) -> Kitchen {
@@ -66,6 +66,25 @@ test "the whisks come back to an idle kitchen, but not while a jar is being time
   kitchen.idle_steps = patience - 1
   run(edit kitchen, 60)
   expect kitchen.jars[0].stopwatch == :running(time + 60)
+}
+
+test "a routine that ends before the pouring gives no time, and the automatic round then does" {
+  set_time_limit(5m)
+  recipe = Recipe { oil: 5, vinegar: 5, mustard: 0 }
+  var kitchen = kitchen_with([])
+  add_spoonfuls(edit kitchen, 0, recipe)
+  kitchen.obey(:whisk(0))
+  run(edit kitchen, 400)
+  expect kitchen.jars[0].whisk.is_done(kitchen.jars[0].depth())
+  run_until(edit kitchen, now => now.jars[0].stream is none and now.jars[0].depth() == 120)
+  expect kitchen.steps_taken() == 639 and card_says(kitchen, 0).ends_with("not timed")
+
+  run_until(edit kitchen, now => now.jars[0].whisk.routine_left > 0)
+  expect kitchen.steps_taken() == 639 + 25 * 60 and kitchen.results() == []
+  run_until(edit kitchen, now => is_stopped(now, 0))
+  expect card_says(kitchen, 0) == "Separated after, 0:10"
+  expect kitchen.results()
+    == [Entry { recipe, kind: :standard, tries: 1, latest: 639, longest: 639 }]
 }
 
 test "studying holds off a round that's due, and the next is Standard and 25 seconds later" {

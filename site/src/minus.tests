@@ -1,19 +1,18 @@
 // Taking a spoonful back out of a jar.
+import shading { vec2 }
 import ./cook {
-  add_spoonfuls, card, cells_in, counted_in, is_stopped, kitchen_with, opening_race, run, run_until,
+  add_spoonfuls, card, card_says, cells_in, counted_in, is_stopped, kitchen_with, opening_race, run,
+  run_until,
 }
 import ./jar { steps_per_second }
-import ./kitchen { Kitchen }
+import ./kitchen { Hand, Kitchen }
 import ./page/wording
-import ./reading { Reading }
 import ./recipe { Ingredient, Recipe, Spoons }
 import ./rules/grid
 import ./rules/whisking { Kind }
 import ./snapshot { Cell }
 
 const two_seconds = 2 * steps_per_second
-
-fn heading(reading: Reading) -> Text { "{wording.verdict(reading)}, {wording.clock(reading)}" }
 
 // The liquid in some of the first jar's rows.
 fn in_rows(kitchen: Kitchen, from: Int, to: Int) -> List<Cell> {
@@ -37,7 +36,7 @@ test "a separated jar loses a spoonful from its layer of oil, and is then a new 
   set_time_limit(10m)
   var kitchen = opening_race([0, 2])
   run_until(edit kitchen, now => is_stopped(now, 0))
-  expect heading(card(kitchen, 0)) == "Separated after, 0:13" and kitchen.snapshots()[0].depth == 96
+  expect card_says(kitchen, 0) == "Separated after, 0:13" and kitchen.snapshots()[0].depth == 96
 
   layers = in_rows(kitchen, 0, 72).map(cell => cell.is_oil())
   kitchen.obey(:take_out(0, :oil))
@@ -50,8 +49,8 @@ test "a separated jar loses a spoonful from its layer of oil, and is then a new 
   expect upper.count(cell => cell.is_oil()) > 3 * lower.count(cell => cell.is_oil())
 
   run_until(edit kitchen, now => is_stopped(now, 2))
-  expect heading(card(kitchen, 2)) == "Separated after, 0:43"
-  expect heading(card(kitchen, 0)) == "Separated, not timed"
+  expect card_says(kitchen, 2) == "Separated after, 0:43"
+  expect card_says(kitchen, 0) == "Separated, not timed"
 
   kitchen.obey(:whisk(0))
   run_until(edit kitchen, now => is_stopped(now, 0))
@@ -96,8 +95,7 @@ test "a blended jar stays blended, but isn't timed, and has room again" {
 
   kitchen.obey(:take_out(0, :vinegar))
   run(edit kitchen, two_seconds)
-  expect counted_in(kitchen, 0) == (1056, 8448, 0)
-    and heading(card(kitchen, 0)) == "Blended, not timed"
+  expect counted_in(kitchen, 0) == (1056, 8448, 0) and card_says(kitchen, 0) == "Blended, not timed"
   expect card(kitchen, 0).sizes.size >= 24
   expect [Ingredient.oil, :vinegar].all(one => card(kitchen, 0).recipe.with_more(one) is not none)
 
@@ -158,8 +156,7 @@ test "oil rests on the bottom once the vinegar has gone, and is one droplet" {
   for _ in 0..2 { kitchen.obey(:take_out(0, :vinegar)) }
   run(edit kitchen, two_seconds)
   expect counted_in(kitchen, 0) == (2112, 0, 0) and in_rows(kitchen, 0, 24).size == 2112
-  expect heading(card(kitchen, 0)) == "Needs vinegar, not timed"
-    and card(kitchen, 0).sizes == [2112]
+  expect card_says(kitchen, 0) == "Needs vinegar, not timed" and card(kitchen, 0).sizes == [2112]
 }
 
 test "mustard isn't lost when its liquid goes before the next has landed" {
@@ -194,4 +191,34 @@ test "a minus spoils a routine, unless it's refused or comes before the call" {
   if delay == 0 { kitchen.obey(:whisk(0)) }
   run_until(edit kitchen, now => is_stopped(now, 0))
   expect kitchen.results().map(row => (row.recipe, row.kind)) == [(card(kitchen, 0).recipe, kind)]
+}
+
+// Jar 4 has had three strokes by hand and then a rest, 160 steps in all, and isn't yet blended.
+fn about_to_blend() -> Kitchen {
+  var kitchen = kitchen_with([3])
+  for x in [16, 72, 16] {
+    run(edit kitchen, 12, hand: Hand { jar: 3, at: vec2(F32(x), 40) })
+  }
+
+  while kitchen.steps_taken() < 160 {
+    kitchen.step(none)
+    expect card(kitchen, 3).is_separated()
+  }
+
+  kitchen
+}
+
+test "a blend that follows a stir starts a Custom clock, unless a minus comes between them" {
+  set_time_limit(5m)
+  has_minus = each(false, true)
+  var kitchen = about_to_blend()
+  if has_minus { kitchen.obey(:take_out(3, :mustard)) }
+  run_until(edit kitchen, now => not card(now, 3).is_separated())
+  expect kitchen.steps_taken() == 165
+  if has_minus {
+    run(edit kitchen, 10 * steps_per_second)
+    expect wording.clock(card(kitchen, 3)) == "not timed" and kitchen.results() == []
+  } else {
+    expect card(kitchen, 3).stopwatch == :running(0) and card(kitchen, 3).is_custom
+  }
 }

@@ -1,4 +1,5 @@
 // How recipes compare. Single runs vary, so most of these take the average of several.
+import ./cook { card_says, run }
 import ./jar { Jar, steps_per_second }
 import ./kitchen { Kitchen }
 import ./recipe { Recipe, Spoons }
@@ -49,8 +50,8 @@ test "a spoonful coats about as much edge however much oil there is, and so a sm
   expect 0.4 < jar.census.total_coverage() * F64(oil) < 0.7
 }
 
-test "the opening race is finished in the order of the jars' mustard" {
-  set_time_limit(10m)
+test "the opening race is finished in the order of the jars' mustard, with README.md's times" {
+  set_time_limit(20m)
   var kitchen = Kitchen()
   recipes = [0, 1, 2, 4].map(mustard => Recipe { oil: 4, vinegar: 4, mustard })
   expect kitchen.readings().map(reading => reading.recipe) == recipes
@@ -64,4 +65,13 @@ test "the opening race is finished in the order of the jars' mustard" {
   expect kitchen.results().map(entry => entry.recipe) == recipes[..3]
   expect kitchen.results().all(entry => entry.tries == 1 and entry.kind == :standard)
   expect kitchen.readings()[3].stopwatch is :running(_)
+
+  run(edit kitchen, 95 * steps_per_second)
+  for jar, time in ["0:13", "0:19", "0:43", "2:28"] {
+    expect card_says(kitchen, jar) == "Separated after, {time}"
+  }
+
+  expect kitchen.results().map(entry => entry.recipe) == recipes
+  expect kitchen.results().map(entry => entry.latest) == [811, 1140, 2633, 8932]
+  expect kitchen.results().all(entry => entry.tries == 1 and entry.kind == :standard)
 }

@@ -10,6 +10,7 @@ import ./cook {
 import ./jar { steps_per_second }
 import ./kitchen { Hand, JarIndex, Kitchen, jar_count }
 import ./notebook { Entry }
+import ./page/wording
 import ./recipe { Ingredient, Recipe }
 import ./rules/whisking { Kind }
 import ./snapshot { Cell }
@@ -136,6 +137,28 @@ test "after Stop the unfinished round counts for nobody, and the jars carry on" 
   kitchen.obey(:compare(plan_for([plain, sharp, oily], length: :long)))
   expect shown(kitchen).table.map(series => series.outcomes.size) == [0, 0, 0]
   expect shown(kitchen).round == 1 and shown(kitchen).rounds == 5
+}
+
+test "Stop after four rounds of five gives a verdict, in jars that aren't side by side" {
+  set_time_limit(10m)
+  mild = Recipe { ..sharp, mustard: 0 }
+  left_out = Choice { recipe: plain, is_in: false }
+  choices: List<Choice> = [left_out, Choice { recipe: oily }, left_out, Choice { recipe: mild }]
+  var kitchen = kitchen_with([])
+  kitchen.obey(:compare(Plan { choices, length: :long }))
+  run_until(edit kitchen, now => shown(now).round == 5)
+  expect kitchen.steps_taken() == 4240
+
+  kitchen.obey(:stop)
+  table = shown(kitchen).table
+  expect table.map(series => series.outcomes.map(wording.result_of).join(" "))
+    == ["0:03 0:05 0:04 0:04", "0:07 0:10 0:05 0:08"]
+  expect table.filter_map(series => series.typical()).map(wording.result_of) == ["0:04", "0:07"]
+
+  // The tie at 0:05 leaves it 15 pairs of 16.
+  expect Verdict.of(table) == :lasts_longest(mild)
+  expect kitchen.results().map(row => (row.recipe, row.kind, row.tries))
+    == [(oily, Kind.standard, 4), (mild, Kind.standard, 4)]
 }
 
 test "studying holds back the next round, and the jars keep their final times" {
