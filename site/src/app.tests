@@ -1,47 +1,14 @@
-import test_tabs { BrowserTab, TestColor, css, open_blank_tab, role, wait }
+import test_tabs { BrowserTab, TestColor, css, role, wait }
+import ./page/tests/visitor {
+  JarNumber, all_jars, card_amounts, choose, click_each, clock, clocks, color_in, colors_up,
+  custom_jars, disabled_buttons, droplet_count, expect_on_phone, expect_round_in_3_seconds, heading,
+  headings, is_mustard, is_oil, is_paused, is_vinegar, jars_marked, look, notebook_rows, on_canvas,
+  on_card, open_kitchen, open_on_phone, point_in, refusal, standing, start_comparison, takes_whisk,
+  touch_in, wait_for_time, wait_for_times, whisk_by_hand,
+}
 import ./recipe { Ingredient }
 
 with test_tabs
-
-// The test's GPU is slow, so it only draws when `look` asks it to.
-fn open_kitchen(has_touch_screen: Bool = false) -> BrowserTab {
-  tab = open_blank_tab()
-  tab.add_gpu()
-  if has_touch_screen { tab.add_touch_screen() }
-  tab.resize(864, 720)
-  tab.visit("/")
-  tab.set_gpu_drawing(false)
-  tab
-}
-
-fn look(tab: BrowserTab, frames: Int = 3) {
-  tab.set_gpu_drawing(true)
-  wait(17ms * frames)
-  tab.set_gpu_drawing(false)
-}
-
-// Where a point in a jar's cells is on the canvas. In the usual window a cell is two pixels wide.
-fn on_canvas(tab: BrowserTab, jar: Int, x: F64, y: F64) -> (F64, F64) {
-  canvas = tab.bounding_box(css("canvas"))
-  cell = min(canvas.width / 432, canvas.height / 205)
-  ((F64(jar) + 0.5) * canvas.width / 4 + (x - 44) * cell, canvas.height - (27 + y) * cell)
-}
-
-fn color_in(tab: BrowserTab, jar: Int, x: F64, y: F64) -> TestColor {
-  (left, top) = on_canvas(tab, jar, x, y)
-  tab.color_at(css("canvas"), left, top)
-}
-
-// Each pixel of an upright line, from one row of a jar to another.
-fn colors_up(tab: BrowserTab, jar: Int, x: F64, from: Int, to: Int) -> List<TestColor> {
-  List.filled_by(2 * (to - from), k => color_in(tab, jar, x, F64(from) + F64(k) / 2))
-}
-
-fn is_oil(c: TestColor) -> Bool { c.r > 140 and c.r > c.g > 90 and c.b < 70 }
-
-fn is_vinegar(c: TestColor) -> Bool { c.r > 60 and c.r > 2 * c.g and c.r > 2 * c.b }
-
-fn is_mustard(c: TestColor) -> Bool { c.r > 200 and c.g > 185 and 100 < c.b < c.g - 40 }
 
 // The fringe of a glint is pale yellow too, but only a coat lies beside vinegar.
 fn coat_pixels(line: [TestColor]) -> Int {
@@ -55,16 +22,11 @@ fn coat_pixels(line: [TestColor]) -> Int {
 
 fn is_steel(c: TestColor) -> Bool { c.r > 170 and c.b >= c.r and c.g >= c.r }
 
-fn point_in(tab: BrowserTab, jar: Int, x: F64, y: F64) {
-  (left, top) = on_canvas(tab, jar, x, y)
-  tab.point_at(css("canvas"), left, top)
-}
-
 test "each jar starts with its oil on top of its vinegar" {
   set_time_limit(8m)
   tab = open_kitchen()
   look(tab)
-  for jar in 0..4 {
+  for jar in all_jars {
     expect is_vinegar(color_in(tab, jar, 50, 6)) and is_vinegar(color_in(tab, jar, 50, 44))
     expect is_oil(color_in(tab, jar, 50, 53)) and is_oil(color_in(tab, jar, 78, 88))
     expect not is_oil(color_in(tab, jar, 78, 104))
@@ -76,17 +38,17 @@ test "loose mustard shows as specks in the vinegar" {
   tab = open_kitchen()
   tab.click("Pause")
   look(tab, frames: 12)
-  expect not colors_up(tab, 3, 50, 5, 40).all(is_vinegar)
-  expect colors_up(tab, 0, 50, 5, 40).all(is_vinegar)
+  expect not colors_up(tab, 4, 50, 5, 40).all(is_vinegar)
+  expect colors_up(tab, 1, 50, 5, 40).all(is_vinegar)
 }
 
 test "the jars are of glass, and stand on a wooden counter before a green wall" {
   set_time_limit(8m)
   tab = open_kitchen()
   look(tab)
-  (wall, counter) = (color_in(tab, 1, -8, 170), color_in(tab, 1, -10, -18))
+  (wall, counter) = (color_in(tab, 2, -8, 170), color_in(tab, 2, -10, -18))
   expect wall.g > wall.r + 20 and counter.r > counter.g > counter.b > 20
-  expect colors_up(tab, 1, 10, 144, 148).any(c => c.r > 110 and c.g > 110 and c.b > 110)
+  expect colors_up(tab, 2, 10, 144, 148).any(c => c.r > 110 and c.g > 110 and c.b > 110)
 }
 
 test "whisking makes droplets, which have coats only where there's mustard" {
@@ -94,7 +56,7 @@ test "whisking makes droplets, which have coats only where there's mustard" {
   tab = open_kitchen()
   wait(9s)
   look(tab, frames: 8)
-  (plain, sharp) = (colors_up(tab, 0, 50, 20, 80), colors_up(tab, 3, 50, 20, 80))
+  (plain, sharp) = (colors_up(tab, 1, 50, 20, 80), colors_up(tab, 4, 50, 20, 80))
   for half in [plain[..60], plain[60..], sharp[..60], sharp[60..]] {
     expect half.any(is_oil) and half.any(is_vinegar)
   }
@@ -105,60 +67,50 @@ test "whisking makes droplets, which have coats only where there's mustard" {
 test "the whisk goes where it's held, and leaves when it's let go" {
   set_time_limit(8m)
   tab = open_kitchen()
-  point_in(tab, 2, 44, 112)
+  point_in(tab, 3, 44, 112)
   tab.pointer_down()
   wait(1s)
   look(tab)
 
   // The wires meet at their tip, and again at the handle.
-  expect colors_up(tab, 2, 44, 94, 98).any(is_steel)
-  expect is_steel(color_in(tab, 2, 43, 170)) and not is_steel(color_in(tab, 1, 43, 170))
+  expect colors_up(tab, 3, 44, 94, 98).any(is_steel)
+  expect is_steel(color_in(tab, 3, 43, 170)) and not is_steel(color_in(tab, 2, 43, 170))
 
   // A stroke that strays over the next jar leaves that one's whisk alone.
-  point_in(tab, 1, 44, 112)
+  point_in(tab, 2, 44, 112)
   wait(1s)
   look(tab)
-  expect not is_steel(color_in(tab, 1, 43, 170)) and not is_steel(color_in(tab, 2, 43, 170))
+  expect not is_steel(color_in(tab, 2, 43, 170)) and not is_steel(color_in(tab, 3, 43, 170))
 
-  point_in(tab, 2, 44, 112)
+  point_in(tab, 3, 44, 112)
   tab.pointer_up()
   wait(1s)
   look(tab)
-  expect not is_steel(color_in(tab, 2, 43, 170))
+  expect not is_steel(color_in(tab, 3, 43, 170))
 }
 
 test "a press on the page's title, or in a jar's neck, leaves the jar's clock running" {
   set_time_limit(20m)
-  tab = open_kitchen()
-  for jar in 1..4 { tab.click("Empty jar {jar + 1}") }
+  tab = open_kitchen(kept: [1])
   wait(8s)
 
-  var clocks = List<Text>()
-  for (left, top) in [(108.0, 25.0), on_canvas(tab, 0, 44, 138)] {
+  var times = List<Text>()
+  for (left, top) in [(108.0, 25.0), on_canvas(tab, 1, 44, 138)] {
     tab.point_at(css("canvas"), left, top)
     tab.pointer_down()
     wait(500ms)
     tab.pointer_up()
     wait(500ms)
-    clocks.push(tab.texts(css(".clock"))[0])
+    times.push(clock(tab, 1))
   }
 
-  expect clocks == ["0:02", "0:03"]
-}
-
-// Taking up a whisk ends a pause, which is a quick way to tell.
-fn takes_whisk(tab: BrowserTab, jar: Int, x: F64, y: F64) -> Bool {
-  if tab.attribute("Pause", "aria-pressed") != "true" { tab.click("Pause") }
-  point_in(tab, jar, x, y)
-  tab.pointer_down()
-  tab.pointer_up()
-  tab.attribute("Pause", "aria-pressed") != "true"
+  expect times == ["0:02", "0:03"]
 }
 
 test "a press takes up a whisk anywhere on a jar, and nowhere else" {
   set_time_limit(8m)
   tab = open_kitchen()
-  for jar in 0..4 {
+  for jar in all_jars {
     for x in [-6.0, 10.0, 78.0, 94.0] {
       for y in [-12.0, 2.0, 70.0, 142.0, 152.0] {
         expect takes_whisk(tab, jar, x, y) == (0 < x < 88 and 0 < y < 146)
@@ -175,131 +127,98 @@ test "the picture comes back after the GPU is lost" {
   expect tab.is_visible("This page needs WebGPU.")
   expect test_tabs.becomes_true(5s, () => not tab.is_visible("This page needs WebGPU."))
   look(tab)
-  expect is_vinegar(color_in(tab, 0, 50, 6))
+  expect is_vinegar(color_in(tab, 1, 50, 6))
 }
 
 test "the cards time each recipe, and the plain one separates first" {
   set_time_limit(30m)
   tab = open_kitchen()
-  expect tab.texts(css(".verdict")) == List.filled(4, "Separated")
+  expect headings(tab) == List.filled(4, "Separated")
   expect tab.texts(css(".droplets")) == List.filled(4, "1 droplet")
-  expect tab.texts(css(".clock")) == List.filled(4, "not timed")
+  expect clocks(tab) == List.filled(4, "not timed")
 
   // The whisks come out after six and a half seconds.
   wait(25s)
-  expect marked_jars(tab) == []
-  expect tab.texts(css(".verdict")) == ["Separated after", "Blended", "Blended", "Blended"]
-  clocks = tab.texts(css(".clock"))
-  expect "0:03" < clocks[0] < "0:18" and clocks[1..] == ["0:18", "0:18", "0:18"]
+  expect custom_jars(tab) == []
+  expect headings(tab) == ["Separated after", "Blended", "Blended", "Blended"]
+  times = clocks(tab)
+  expect "0:03" < times[0] < "0:18" and times[1..] == ["0:18", "0:18", "0:18"]
   coated = tab.texts(css(".coverage")).filter_map(text => text.cut('%').0.to_int())
   expect coated[0] == 0 and 0 < coated[1] < coated[2] < coated[3] <= 100
 
   // The pools' segments have passed the mark only in the jar that has separated.
-  has_passed = List.filled_by(4, jar => {
-    card = ".jar:nth-of-type({jar + 1})"
-    mark = tab.bounding_box(css("{card} .mark"))
-    pools = css("{card} .pool")
+  has_passed = all_jars.map(jar => {
+    mark = tab.bounding_box(on_card(jar, ".mark"))
+    pools = on_card(jar, ".pool")
     tab.count(pools) > 0 and tab.bounding_boxes(pools).any(pool => pool.x + pool.width >= mark.x)
   })
 
   expect has_passed == [true, false, false, false]
   tab.click("Notebook")
   expect tab.texts(css("tbody td, tbody th"))
-    == ["4", "4", "0", "Standard", clocks[0], clocks[0], "1"]
+    == ["4", "4", "0", "Standard", times[0], times[0], "1"]
   tab.click("Close")
 
   tab.click("Whisk jar 2")
   wait(1s)
-  expect tab.texts(css(".clock")) == [clocks[0], "0:00", "0:19", "0:19"]
+  expect clocks(tab) == [times[0], "0:00", "0:19", "0:19"]
 
-  whisk_by_hand(tab, 0)
-  expect tab.texts(css(".verdict"))[0] == "Blended" and marked_jars(tab) == [1]
+  whisk_by_hand(tab, 1)
+  expect heading(tab, 1) == "Blended" and custom_jars(tab) == [1]
   tab.click("Whisk all")
   wait(1s)
-  expect tab.texts(css(".clock")) == List.filled(4, "0:00") and marked_jars(tab) == []
-}
-
-// The numbers of the jars whose cards say "custom".
-fn marked_jars(tab: BrowserTab) -> List<Int> {
-  [1, 2, 3, 4].filter(jar => tab.has_text(css(".jar:nth-of-type({jar})"), "custom"))
-}
-
-// Returns the first jar's final time.
-fn wait_until_separated(tab: BrowserTab) -> Text {
-  for _ in 0..120 {
-    wait(250ms)
-    if tab.texts(css(".verdict"))[0] == "Separated after" { return tab.texts(css(".clock"))[0] }
-  }
-
-  panic("it has no final time after half a minute")
-}
-
-fn notebook_rows(tab: BrowserTab) -> List<Text> {
-  tab.click("Notebook")
-  headings = tab.texts(css("thead th"))
-  expect headings == ["Oil", "Vinegar", "Mustard", "Whisking", "Longest", "Latest", "Tries"]
-  expect tab.has_text(css(".notebook"), "Standard means")
-  expect not tab.overflows_horizontally(css("td", text: "Standard"))
-  rows = tab.texts(css("tbody td, tbody th")).chunks(7).map(cells => cells.join(" "))
-  tab.click("Close")
-  rows.sorted()
+  expect clocks(tab) == List.filled(4, "0:00") and custom_jars(tab) == []
 }
 
 test "a time by hand is marked on its card, and has its own row in the notebook" {
   set_time_limit(30m)
-  tab = open_kitchen()
-  for jar in 1..4 { tab.click("Empty jar {jar + 1}") }
-  first = wait_until_separated(tab)
+  tab = open_kitchen(kept: [1])
+  first = wait_for_time(tab, 1)
   standard = "4 4 0 Standard {first} {first} 1"
-  expect marked_jars(tab) == [] and notebook_rows(tab) == [standard]
+  expect custom_jars(tab) == [] and notebook_rows(tab) == [standard]
 
-  whisk_by_hand(tab, 0)
-  by_hand = wait_until_separated(tab)
+  whisk_by_hand(tab, 1)
+  by_hand = wait_for_time(tab, 1)
   custom = "4 4 0 Custom {by_hand} {by_hand} 1"
-  expect marked_jars(tab) == [1] and notebook_rows(tab) == [custom, standard]
+  expect custom_jars(tab) == [1] and notebook_rows(tab) == [custom, standard]
 
   tab.click("Whisk jar 1")
   wait(3s)
-  expect marked_jars(tab) == []
-  second = wait_until_separated(tab)
-  expect marked_jars(tab) == []
+  expect custom_jars(tab) == []
+  second = wait_for_time(tab, 1)
+  expect custom_jars(tab) == []
   expect notebook_rows(tab) == [custom, "4 4 0 Standard {max(first, second)} {second} 2"]
 }
 
 test "a whisk that's lowered slowly marks the card once it's in the dressing" {
   set_time_limit(20m)
-  tab = open_kitchen()
-  for jar in 1..=3 { tab.click("Empty jar {jar}") }
+  tab = open_kitchen(kept: [4])
   wait(8s)
 
   // A mouse moves by whole pixels, which are only small enough for a creep in a large window.
   tab.resize(1728, 1080)
-  point_in(tab, 3, 44, 124)
+  point_in(tab, 4, 44, 124)
   tab.pointer_down()
   wait(1s)
 
   // The whisk's tip meets the surface in the 40th move.
   for move in 1..=46 {
-    point_in(tab, 3, 44, 124 - F64(move) / 4)
+    point_in(tab, 4, 44, 124 - F64(move) / 4)
     wait(50ms)
-    if move == 38 { expect marked_jars(tab) == [] }
+    if move == 38 { expect custom_jars(tab) == [] }
   }
 
-  expect tab.texts(css(".clock"))[3] == "0:04" and marked_jars(tab) == [4]
-}
-
-fn droplet_count(tab: BrowserTab) -> Int {
-  tab.texts(css(".droplets"))[0].cut(' ').0.to_int() else panic("the card has no count")
+  expect clock(tab, 4) == "0:04" and custom_jars(tab) == [4]
 }
 
 // A whisk soon tears the oil, but the old time stands for over a second, until it has blended.
 fn expect_round_in_25_seconds(tab: BrowserTab, time: Str) {
   wait(24s)
-  expect droplet_count(tab) < 5 and tab.texts(css(".clock"))[0] == time
+  expect droplet_count(tab, 1) < 5 and clock(tab, 1) == time
   wait(2s)
-  expect droplet_count(tab) > 20
+  expect droplet_count(tab, 1) > 20
   wait(1s)
-  expect tab.texts(css(".clock"))[0] == "0:00"
+  expect clock(tab, 1) == "0:00"
 }
 
 test "no round starts while the magnifier is on, or for 25 seconds after" {
@@ -313,15 +232,14 @@ test "no round starts while the notebook is open, or for 25 seconds after" {
 }
 
 fn expect_round_held_off(start: Str, stop: Str) {
-  tab = open_kitchen()
-  for jar in 1..4 { tab.click("Empty jar {jar + 1}") }
-  time = wait_until_separated(tab)
+  tab = open_kitchen(kept: [1])
+  time = wait_for_time(tab, 1)
   wait(10s)
 
   tab.click(start)
   for _ in 0..60 {
     wait(1s)
-    expect tab.texts(css(".clock"))[0] == time
+    expect clock(tab, 1) == time
   }
 
   tab.click(stop)
@@ -331,9 +249,8 @@ fn expect_round_held_off(start: Str, stop: Str) {
 test "a look during a pause starts the 25 seconds afresh too" {
   set_time_limit(40m)
   buttons = each(["Magnify", "Magnify"], ["Notebook", "Close"])
-  tab = open_kitchen()
-  for jar in 1..4 { tab.click("Empty jar {jar + 1}") }
-  time = wait_until_separated(tab)
+  tab = open_kitchen(kept: [1])
+  time = wait_for_time(tab, 1)
   wait(5s)
 
   tab.click("Pause")
@@ -342,37 +259,26 @@ test "a look during a pause starts the 25 seconds afresh too" {
   expect_round_in_25_seconds(tab, time)
 }
 
-fn whisk_by_hand(tab: BrowserTab, jar: Int) {
-  point_in(tab, jar, 44, 60)
-  tab.pointer_down()
-  for k in 0..30 {
-    point_in(tab, jar, 44 + 28 * F64(k).cos(), 55 + 28 * F64(k).sin())
-    wait(100ms)
-  }
-
-  tab.pointer_up()
-}
-
 test "a jar can be emptied, and poured full of a new recipe" {
   set_time_limit(8m)
   tab = open_kitchen()
   tab.click("Empty jar 2")
   wait(200ms)
-  expect tab.texts(css(".verdict"))[1] == "Empty" and tab.is_disabled("Add mustard to jar 2")
+  expect heading(tab, 2) == "Empty" and tab.is_disabled("Add mustard to jar 2")
 
   tab.click("Add vinegar to jar 2")
   wait(700ms)
   look(tab)
-  expect is_vinegar(color_in(tab, 1, 45, 80)) and not is_vinegar(color_in(tab, 1, 60, 30))
+  expect is_vinegar(color_in(tab, 2, 45, 80)) and not is_vinegar(color_in(tab, 2, 60, 30))
 
   tab.click("Add vinegar to jar 2")
   wait(2s)
-  expect tab.texts(css(".verdict"))[1] == "Needs oil"
+  expect heading(tab, 2) == "Needs oil"
   tab.click("Add oil to jar 2")
   wait(600ms)
   look(tab)
-  expect is_oil(color_in(tab, 1, 45, 80)) and is_vinegar(color_in(tab, 1, 72, 20))
-  expect tab.texts(css(".jar:nth-of-type(2) .spoons")) == ["1", "2", "0"]
+  expect is_oil(color_in(tab, 2, 45, 80)) and is_vinegar(color_in(tab, 2, 72, 20))
+  expect tab.texts(on_card(2, ".spoons")) == ["1", "2", "0"]
 }
 
 test "mustard falls in as a paste" {
@@ -385,7 +291,7 @@ test "mustard falls in as a paste" {
   wait(3s)
   look(tab, frames: 8)
   is_paste =
-    [color_in(tab, 0, 45, 60), color_in(tab, 0, 44, 1)].map(c => c.g > 120 and c.r > c.b + 60)
+    [color_in(tab, 1, 45, 60), color_in(tab, 1, 44, 1)].map(c => c.g > 120 and c.r > c.b + 60)
   expect is_paste == [true, true]
 }
 
@@ -394,28 +300,28 @@ test "the magnifier shows the cells, and the room that a border has for mustard"
   tab = open_kitchen()
   tab.click("Pause")
   tab.click("Magnify")
-  point_in(tab, 0, 44, 48)
+  point_in(tab, 1, 44, 48)
   look(tab)
 
   // The lens makes each cell five times as wide. The plain jar's sockets are all empty.
-  sockets = colors_up(tab, 0, 45.5, 33, 63)
+  sockets = colors_up(tab, 1, 45.5, 33, 63)
   expect sockets.any(c => 120 < c.r < 160 and 90 < c.g < 125) and not sockets.any(is_mustard)
-  expect is_vinegar(color_in(tab, 0, 46.5, 25.5)) and is_oil(color_in(tab, 0, 46.5, 70.5))
-  expect color_in(tab, 0, 49, 73).r < color_in(tab, 0, 46.5, 70.5).r - 30
+  expect is_vinegar(color_in(tab, 1, 46.5, 25.5)) and is_oil(color_in(tab, 1, 46.5, 70.5))
+  expect color_in(tab, 1, 49, 73).r < color_in(tab, 1, 46.5, 70.5).r - 30
 
   // The last jar's mustard needs a moment to reach its border.
   tab.click("Pause")
   wait(200ms)
   tab.click("Pause")
-  point_in(tab, 3, 44, 48)
+  point_in(tab, 4, 44, 48)
   look(tab)
-  expect [35.5, 40.5, 45.5].any(x => colors_up(tab, 3, x, 43, 58).count(is_mustard) >= 3)
+  expect [35.5, 40.5, 45.5].any(x => colors_up(tab, 4, x, 43, 58).count(is_mustard) >= 3)
 }
 
 // Without the lens, this point is all oil, and the same from one pixel to the next. With the lens
 // over it, the dark lines between the cells cross it. A line may straddle two pixels, so they're
 // added in pairs.
-fn is_magnified(tab: BrowserTab, jar: Int) -> Bool {
+fn is_magnified(tab: BrowserTab, jar: JarNumber) -> Bool {
   look(tab)
   reds = colors_up(tab, jar, 46.5, 62, 74).map(c => Int(c.r))
   pairs = List.filled_by(reds.size - 1, k => reds[k] + reds[k + 1])
@@ -427,20 +333,20 @@ test "the arrow keys take the magnifier to each jar, and up and down, but not of
   tab = open_kitchen()
   tab.press_in("Pause", "enter")
   tab.press_in("Magnify", "enter")
-  expect is_magnified(tab, 1) and not is_magnified(tab, 0)
+  expect is_magnified(tab, 2) and not is_magnified(tab, 1)
   for _ in 0..12 { tab.press("left") }
-  expect is_magnified(tab, 0) and not is_magnified(tab, 1)
+  expect is_magnified(tab, 1) and not is_magnified(tab, 2)
 
   for _ in 0..20 { tab.press("left") }
   for _ in 0..30 { tab.press("right") }
-  expect is_magnified(tab, 2)
-  for _ in 0..12 { tab.press("right") }
   expect is_magnified(tab, 3)
+  for _ in 0..12 { tab.press("right") }
+  expect is_magnified(tab, 4)
 
   for _ in 0..12 { tab.press("down") }
-  expect not is_magnified(tab, 3)
+  expect not is_magnified(tab, 4)
   for _ in 0..20 { tab.press("up") }
-  expect is_magnified(tab, 3)
+  expect is_magnified(tab, 4)
 }
 
 test "the Tab key reaches every tip that the mouse can" {
@@ -470,15 +376,14 @@ test "nothing happens during a pause" {
 
 test "the kitchen stands still in a hidden tab, and doesn't catch up afterward" {
   set_time_limit(8m)
-  tab = open_kitchen()
-  for jar in 1..=3 { tab.click("Empty jar {jar}") }
+  tab = open_kitchen(kept: [4])
   wait(8s)
-  expect tab.texts(css(".clock"))[3] == "0:01"
+  expect clock(tab, 4) == "0:01"
   tab.hide()
   wait(10s)
   tab.show()
   wait(1s)
-  expect tab.texts(css(".clock"))[3] == "0:02"
+  expect clock(tab, 4) == "0:02"
 }
 
 test "a card agrees with its jar during a pause, whichever step that comes at" {
@@ -490,7 +395,7 @@ test "a card agrees with its jar during a pause, whichever step that comes at" {
     wait(50ms)
     tab.click("Pause")
     wait(50ms)
-    expect tab.texts(css(".spoons"))[..3] == ["{spoons}", "0", "0"]
+    expect tab.texts(on_card(1, ".spoons")) == ["{spoons}", "0", "0"]
   }
 }
 
@@ -501,95 +406,82 @@ test "on a phone, the counter scrolls sideways and the page doesn't" {
   expect tab.overflows_horizontally(css(".counter")) and not tab.overflows_horizontally(css("html"))
 }
 
-// A phone shows the first two jars. Those that a test doesn't use are emptied, to make it quicker.
-fn open_on_phone(jars_used: Int) -> BrowserTab {
-  tab = open_kitchen(has_touch_screen: true)
-  for jar in jars_used..4 { tab.tap("Empty jar {jar + 1}") }
-  tab.resize(390, 760)
-  tab
-}
-
-fn touch_in(tab: BrowserTab, jar: Int, x: F64, y: F64, finger: Int = 1) {
-  (left, top) = on_canvas(tab, jar, x, y)
-  tab.finger_down(css("canvas"), left, top, finger: finger)
-}
-
-fn slide_to(tab: BrowserTab, jar: Int, x: F64, y: F64, finger: Int = 1) {
+fn slide_to(tab: BrowserTab, jar: JarNumber, x: F64, y: F64, finger: Int = 1) {
   (left, top) = on_canvas(tab, jar, x, y)
   tab.finger_move(css("canvas"), left, top, finger: finger)
 }
 
 test "a finger whisks a jar without scrolling the counter, and its clock starts when it lifts" {
   set_time_limit(20m)
-  tab = open_on_phone(1)
+  tab = open_on_phone(kept: [1])
 
   // Holding the whisk still keeps it out of the opening race.
-  touch_in(tab, 0, 70, 112)
+  touch_in(tab, 1, 70, 112)
   wait(2s)
-  expect tab.texts(css(".verdict"))[0] == "Separated"
+  expect heading(tab, 1) == "Separated"
 
   for k in 3..30 {
-    slide_to(tab, 0, 44 + 28 * F64(k).cos(), 55 + 28 * F64(k).sin())
+    slide_to(tab, 1, 44 + 28 * F64(k).cos(), 55 + 28 * F64(k).sin())
     wait(100ms)
   }
 
-  expect tab.texts(css(".verdict"))[0] == "Blended" and tab.texts(css(".clock"))[0] == "0:00"
+  expect heading(tab, 1) == "Blended" and clock(tab, 1) == "0:00"
   expect tab.bounding_box(css("canvas")).x == 0
 
   tab.finger_up()
   wait(1500ms)
-  expect tab.texts(css(".clock"))[0] == "0:01"
+  expect clock(tab, 1) == "0:01"
 }
 
 test "on a phone, the mark is large and in view, and moves no button" {
   set_time_limit(20m)
-  tab = open_on_phone(1)
+  tab = open_on_phone(kept: [1])
   wait(3s)
   buttons = tab.bounding_boxes(css(".jar button"))
-  expect marked_jars(tab) == []
+  expect custom_jars(tab) == []
 
-  touch_in(tab, 0, 44, 48)
+  touch_in(tab, 1, 44, 48)
   wait(200ms)
   tab.finger_up()
   wait(200ms)
-  expect marked_jars(tab) == [1] and tab.bounding_boxes(css(".jar button")) == buttons
+  expect custom_jars(tab) == [1] and tab.bounding_boxes(css(".jar button")) == buttons
 
-  (mark, clock) = (tab.bounding_box(css(".custom")), tab.bounding_boxes(css(".clock"))[0])
+  (mark, time) = (tab.bounding_box(css(".custom")), tab.bounding_box(on_card(1, ".clock")))
   expect mark.height >= 16 and mark.width >= 50 and 0 <= mark.x < 390 - mark.width
-  expect clock.y - 4 <= mark.y + mark.height <= clock.y
+  expect time.y - 4 <= mark.y + mark.height <= time.y
 }
 
 test "a second finger doesn't disturb a drag, and an interrupted touch lets go of the whisk" {
   set_time_limit(20m)
-  tab = open_on_phone(2)
-  touch_in(tab, 0, 44, 112)
+  tab = open_on_phone(kept: [1, 2])
+  touch_in(tab, 1, 44, 112)
   wait(100ms)
-  touch_in(tab, 1, 44, 112, finger: 2)
-  slide_to(tab, 1, 30, 112, finger: 2)
+  touch_in(tab, 2, 44, 112, finger: 2)
+  slide_to(tab, 2, 30, 112, finger: 2)
   wait(100ms)
   tab.finger_up(finger: 2)
   wait(2500ms)
   look(tab)
 
   // The first whisk is still where it's held, and the second jar's routine has gone on.
-  expect is_steel(color_in(tab, 0, 43, 170))
-  expect tab.texts(css(".verdict"))[..2] == ["Separated", "Blended"]
+  expect is_steel(color_in(tab, 1, 43, 170))
+  expect headings(tab)[..2] == ["Separated", "Blended"]
 
   tab.cancel_touch()
   wait(1s)
   look(tab)
-  expect not is_steel(color_in(tab, 0, 43, 170))
+  expect not is_steel(color_in(tab, 1, 43, 170))
 
-  touch_in(tab, 0, 44, 112, finger: 2)
+  touch_in(tab, 1, 44, 112, finger: 2)
   wait(1s)
   look(tab)
-  expect is_steel(color_in(tab, 0, 43, 170))
+  expect is_steel(color_in(tab, 1, 43, 170))
 }
 
 test "no button or key for looking at the jars moves a whisk that's being held" {
   set_time_limit(20m)
-  tab = open_on_phone(1)
-  touch_in(tab, 0, 44, 112)
+  tab = open_on_phone(kept: [1])
+  touch_in(tab, 1, 44, 112)
   wait(500ms)
   for (button, keys) in [
     ("Magnify", "enter right right down down enter"),
@@ -600,7 +492,7 @@ test "no button or key for looking at the jars moves a whisk that's being held" 
     for key in keys.split(' ') { tab.press(key) }
     wait(300ms)
     look(tab)
-    expect is_steel(color_in(tab, 0, 43, 170))
+    expect is_steel(color_in(tab, 1, 43, 170))
   }
 }
 
@@ -610,37 +502,13 @@ fn form_amounts(tab: BrowserTab) -> List<Text> {
   tab.texts(css(".amount b")).chunks(3).map(spoons => spoons.join(","))
 }
 
-fn card_amounts(tab: BrowserTab) -> List<Text> {
-  tab.texts(css(".spoons")).chunks(3).map(spoons => spoons.join(","))
-}
-
-// `jar` is counted from 1, as on the page.
-fn choose(tab: BrowserTab, jar: Int, oil: Int, vinegar: Int, mustard: Int) {
-  had = tab.texts(css(".amount b"))[3 * jar - 3..3 * jar].filter_map(text => text.to_int())
-  changes = [("vinegar", vinegar - had[1]), ("oil", oil - had[0]), ("mustard", mustard - had[2])]
-
-  // Amounts go down first, to make room.
-  for (name, change) in changes.sorted_by(one => one.1 > 0) {
-    way = if change < 0 { "Less" } else { "More" }
-    for _ in 0..change.abs() { tab.click("{way} {name} in jar {jar}") }
-  }
-}
-
-fn refusal(tab: BrowserTab) -> Text {
-  reason = tab.texts(css("#refusal")).join("")
-  expect tab.is_disabled("Start") == (reason != "")
-  reason
-}
-
-fn standing(tab: BrowserTab) -> Text { tab.texts(css(".standing [role=status]")).join("") }
-
 test "the form starts from the jars, says why Start is refused, and changes nothing" {
   set_time_limit(20m)
   tab = open_kitchen()
   opening: List<Text> = ["4,4,0", "4,4,1", "4,4,2", "4,4,4"]
   tab.click("Compare")
   expect form_amounts(tab) == opening and refusal(tab) == ""
-  expect [1, 2, 3, 4].all(jar => tab.is_checked("Include jar {jar}"))
+  expect all_jars.all(jar => tab.is_checked("Include jar {jar}"))
   expect tab.texts(css(".segmented [aria-pressed=true]")) == ["3 rounds"]
 
   choose(tab, 1, 6, 2, 0)
@@ -662,8 +530,8 @@ test "the form starts from the jars, says why Start is refused, and changes noth
   wait(4s)
   tab.click("Close")
   wait(4s)
-  expect card_amounts(tab) == opening and standing(tab) == "" and marked_jars(tab) == []
-  expect tab.texts(css(".clock")) == List.filled(4, "0:01")
+  expect card_amounts(tab) == opening and standing(tab) == "" and custom_jars(tab) == []
+  expect clocks(tab) == List.filled(4, "0:01")
 
   tab.click("Compare")
   expect form_amounts(tab) == opening and refusal(tab) == ""
@@ -678,15 +546,15 @@ test "Enter on a checkbox does nothing, and Enter on Start starts" {
   tab.press("enter")
   wait(1s)
   expect tab.is_visible("Compare recipes") and tab.is_checked("Include jar 1")
-  expect standing(tab) == "" and tab.texts(css(".clock")) == List.filled(4, "0:03")
+  expect standing(tab) == "" and clocks(tab) == List.filled(4, "0:03")
 
   tab.press("space")
   expect not tab.is_checked("Include jar 1")
   tab.press_in("Start", "enter")
   wait(1s)
   expect standing(tab) == "Round 1 of 3" and disabled_buttons(tab) == [1, 8, 8, 8]
-  expect tab.count(css("dialog")) == 0 and marked_jars(tab) == []
-  expect tab.texts(css(".clock"))[0] == "0:04"
+  expect tab.count(css("dialog")) == 0 and custom_jars(tab) == []
+  expect clock(tab, 1) == "0:04"
 }
 
 test "no key starts a comparison from any of the form's controls but Start" {
@@ -713,14 +581,9 @@ test "no key starts a comparison from any of the form's controls but Start" {
   expect standing(tab) == "Round 1 of 3"
 }
 
-fn disabled_buttons(tab: BrowserTab) -> List<Int> {
-  [1, 2, 3, 4].map(jar => tab.count(css(".jar:nth-of-type({jar}) button:disabled")))
-}
-
 test "Start ends a pause and keeps the chosen jars from the cook, until Stop" {
   set_time_limit(20m)
-  tab = open_kitchen()
-  for jar in [3, 4] { tab.click("Empty jar {jar}") }
+  tab = open_kitchen(kept: [1, 2])
   wait(50ms)
   tab.click("Pause")
   tab.click("Compare")
@@ -729,15 +592,14 @@ test "Start ends a pause and keeps the chosen jars from the cook, until Stop" {
   tab.click("5 rounds")
   tab.click("Start")
   wait(50ms)
-  expect tab.count(css("dialog")) == 0 and tab.attribute("Pause", "aria-pressed") != "true"
+  expect tab.count(css("dialog")) == 0 and not is_paused(tab)
   expect standing(tab) == "Round 1 of 5"
     and card_amounts(tab) == ["6,2,0", "4,4,1", "0,0,0", "0,0,0"]
-  expect [1, 2, 3, 4].filter(jar => tab.has_text(css(".jar:nth-of-type({jar})"), "comparing"))
-    == [1, 2]
+  expect jars_marked(tab, "comparing") == [1, 2]
 
   // An empty jar can't take mustard, and has nothing to take out.
   expect disabled_buttons(tab) == [8, 8, 4, 4]
-  expect [0, 1, 2, 3].map(jar => takes_whisk(tab, jar, 44, 48)) == [false, false, true, true]
+  expect all_jars.map(jar => takes_whisk(tab, jar, 44, 48)) == [false, false, true, true]
   tab.click("Compare")
   expect refusal(tab) == "A comparison is under way. Stop it, or wait for it to end."
   tab.click("Close")
@@ -746,57 +608,20 @@ test "Start ends a pause and keeps the chosen jars from the cook, until Stop" {
   tab.click("Stop")
   wait(50ms)
   expect standing(tab) == "No verdict: stopped before three rounds were finished"
-  expect tab.attribute("Pause", "aria-pressed") == "true" and not tab.is_visible("Stop")
+  expect is_paused(tab) and not tab.is_visible("Stop")
   expect disabled_buttons(tab) == [1, 0, 4, 4] and not tab.is_visible("comparing")
-  expect takes_whisk(tab, 0, 44, 48)
-}
-
-// These recipes have one spoonful of vinegar and no mustard, so they soon separate.
-fn start_quick_comparison(tab: BrowserTab, oils: [Int], rounds: Int) {
-  for jar in 1..=4 { tab.click("Empty jar {jar}") }
-  wait(50ms)
-  tab.click("Compare")
-  for jar in 1..=4 {
-    if oils.get(jar - 1) is some(oil) {
-      choose(tab, jar, oil, 1, 0)
-    } else {
-      tab.click("Include jar {jar}")
-    }
-  }
-
-  tab.click("{rounds} rounds")
-  tab.click("Start")
-  wait(50ms)
-}
-
-// Returns the final times of the first few jars.
-fn wait_for_times(tab: BrowserTab, jars: Int) -> List<Text> {
-  for _ in 0..240 {
-    wait(250ms)
-    if tab.texts(css(".verdict"))[..jars].all(verdict => verdict == "Separated after") {
-      return tab.texts(css(".clock"))[..jars]
-    }
-  }
-
-  panic("they have no final times after a minute")
-}
-
-fn expect_round_in_3_seconds(tab: BrowserTab, round: Int, rounds: Int) {
-  wait(2500ms)
-  expect standing(tab) == "Round {round - 1} of {rounds}"
-  wait(750ms)
-  expect standing(tab) == "Round {round} of {rounds}"
+  expect takes_whisk(tab, 1, 44, 48)
 }
 
 test "the magnifier, the notebook and a pause hold back the next round" {
   set_time_limit(40m)
-  tab = open_kitchen()
-  start_quick_comparison(tab, [4, 5], 3)
+  tab = open_kitchen(kept: [])
+  start_comparison(tab, [(4, 1, 0), (5, 1, 0)])
   for k, (start, stop) in [("Magnify", "Magnify"), ("Notebook", "Close")] {
     tab.click(start)
-    times = wait_for_times(tab, 2)
+    times = wait_for_times(tab, [1, 2])
     wait(4s)
-    expect tab.texts(css(".clock"))[..2] == times
+    expect clocks(tab)[..2] == times
     tab.click(stop)
 
     tab.click("Pause")
@@ -809,39 +634,27 @@ test "the magnifier, the notebook and a pause hold back the next round" {
 // Touched or not, this batch wavers back to "Blended" about seven seconds after the dip.
 test "a dip that's too light to blend a jar leaves its final time, though the jar wavers later" {
   set_time_limit(30m)
-  tab = open_kitchen()
-  for jar in 1..=4 { tab.click("Empty jar {jar}") }
-  wait(240ms)
-  tab.click("Compare")
-  choose(tab, 1, 9, 1, 3)
-  choose(tab, 2, 1, 1, 0)
-  for jar in [3, 4] { tab.click("Include jar {jar}") }
-  click_each(tab, ["Start", "Stop"])
+  tab = open_kitchen(kept: [])
+  start_comparison(tab, [(9, 1, 3), (1, 1, 0)], delay: 240ms)
+  click_each(tab, ["Stop"])
   tab.click("Empty jar 2")
   wait(24_400ms)
-  expect tab.texts(css(".verdict"))[0] == "Separated after"
+  expect heading(tab, 1) == "Separated after"
 
-  point_in(tab, 0, 44, 136)
+  point_in(tab, 1, 44, 136)
   tab.pointer_down()
   wait(400ms)
   tab.pointer_up()
-  var verdicts = List<Text>()
+  var seen = List<Text>()
   for _ in 0..48 {
     wait(250ms)
-    expect tab.texts(css(".clock"))[0] == "0:17" and marked_jars(tab) == []
-    verdicts.push(tab.texts(css(".verdict"))[0])
+    expect clock(tab, 1) == "0:17" and custom_jars(tab) == []
+    seen.push(heading(tab, 1))
   }
 
-  expect verdicts.has("Blended") and notebook_rows(tab) == ["9 1 3 Standard 0:17 0:17 1"]
-  whisk_by_hand(tab, 0)
-  expect tab.texts(css(".clock"))[0] == "0:00" and marked_jars(tab) == [1]
-}
-
-fn expect_on_phone(tab: BrowserTab, target: Str, count: Int) {
-  boxes = tab.bounding_boxes(target)
-  expect boxes.size == count
-  expect boxes.all(box => box.x >= 0 and box.width > 0 and box.x + box.width <= 390)
-  for k, box in boxes { expect not boxes[..k].any(other => other.overlaps(box)) }
+  expect seen.has("Blended") and notebook_rows(tab) == ["9 1 3 Standard 0:17 0:17 1"]
+  whisk_by_hand(tab, 1)
+  expect clock(tab, 1) == "0:00" and custom_jars(tab) == [1]
 }
 
 fn seconds_in(time: Str) -> F64 {
@@ -852,9 +665,10 @@ fn seconds_in(time: Str) -> F64 {
 
 test "on a phone, an open table fills with five rounds of four recipes, and holds none back" {
   set_time_limit(60m)
-  tab = open_kitchen()
+  tab = open_kitchen(kept: [])
   tab.resize(390, 760)
-  start_quick_comparison(tab, [3, 4, 5, 6], 5)
+  oils = [3, 4, 5, 6]
+  start_comparison(tab, oils.map(oil => (oil, 1, 0)), rounds: 5)
   expect standing(tab) == "Round 1 of 5"
   expect_on_phone(tab, css("main > header button, .standing [role=status]"), 7)
   expect tab.bounding_box("Stop").y < 200
@@ -863,7 +677,7 @@ test "on a phone, an open table fills with five rounds of four recipes, and hold
   expect tab.texts(css(".scores td")).count(cell => cell == "–") == 24
   var rounds = List<List<Text>>()
   for round in 1..=5 {
-    rounds.push(wait_for_times(tab, 4))
+    rounds.push(wait_for_times(tab, all_jars))
     if round < 5 { expect_round_in_3_seconds(tab, round + 1, 5) }
   }
 
@@ -871,12 +685,12 @@ test "on a phone, an open table fills with five rounds of four recipes, and hold
   cells = tab.texts(css(".scores tbody :is(td, th)")).chunks(7).list()
   (dots, track) = (tab.bounding_boxes(css(".dot")), tab.bounding_boxes(css(".track"))[0])
   expect tab.texts(css(".tick")) == ["0:00", "0:10", "0:20", "0:30"]
-  for jar in 0..4 {
-    times = rounds.map(round => round[jar])
-    expect cells[jar][0].replace("\u{a0}", " ") == "{jar + 3} oil, 1 vinegar, 0 mustard"
-    expect cells[jar][1..] == times + [times.sorted()[2]]
+  for row, oil in oils {
+    times = rounds.map(round => round[row])
+    expect cells[row][0].replace("\u{a0}", " ") == "{oil} oil, 1 vinegar, 0 mustard"
+    expect cells[row][1..] == times + [times.sorted()[2]]
     for round, time in times {
-      dot = dots[5 * jar + round]
+      dot = dots[5 * row + round]
       expect (dot.x + dot.width / 2 - track.x - track.width * seconds_in(time) / 30).abs() < 1.5
     }
   }
@@ -914,10 +728,10 @@ fn expect_recipes_apart(tab: BrowserTab, within: Str) {
 
 test "on a phone, each of four recipes that are too close to call is apart and unbroken" {
   set_time_limit(40m)
-  tab = open_on_phone(4)
-  start_quick_comparison(tab, [5, 7, 8, 9], 3)
+  tab = open_on_phone(kept: [])
+  start_comparison(tab, [5, 7, 8, 9].map(oil => (oil, 1, 0)))
   for round in 1..=3 {
-    _ = wait_for_times(tab, 4)
+    _ = wait_for_times(tab, all_jars)
     if round < 3 { expect_round_in_3_seconds(tab, round + 1, 3) }
   }
 
@@ -941,7 +755,7 @@ fn expect_dressings_in_view(tab: BrowserTab) {
   for (width, height) in windows + others {
     tab.resize(width, height)
     tab.scroll_by(css(".counter"), 0, 999)
-    surface = tab.bounding_box(css("canvas")).y + on_canvas(tab, 0, 0, 120).1
+    surface = tab.bounding_box(css("canvas")).y + on_canvas(tab, 1, 0, 120).1
     parts = tab.bounding_boxes(css("main > header, main > header *"))
     expect parts.size > 10 and parts.filter(part => part.y + part.height > surface) == []
     expect not tab.overflows_horizontally(css("html"))
@@ -961,14 +775,14 @@ test "the top bar hides no dressing, whatever it says, with a mouse or a touch s
 
 test "the top bar hides no dressing, before a comparison, during it or with the longest verdict" {
   set_time_limit(40m)
-  tab = open_on_phone(4)
+  tab = open_on_phone(kept: [])
   expect_dressings_in_view(tab)
-  start_quick_comparison(tab, [5, 7, 8, 9], 3)
+  start_comparison(tab, [5, 7, 8, 9].map(oil => (oil, 1, 0)))
   expect standing(tab) == "Round 1 of 3"
   expect_dressings_in_view(tab)
 
   for round in 1..=3 {
-    _ = wait_for_times(tab, 4)
+    _ = wait_for_times(tab, all_jars)
     if round < 3 { expect_round_in_3_seconds(tab, round + 1, 3) }
   }
 
@@ -979,11 +793,11 @@ test "the top bar hides no dressing, before a comparison, during it or with the 
   for (width, height) in windows {
     tab.resize(width, height)
     tab.tap("Pause")
-    expect tab.attribute("Pause", "aria-pressed") == "true"
+    expect is_paused(tab)
     tab.scroll_by(css(".counter"), 864, 0)
-    touch_in(tab, 3, 44, 118)
+    touch_in(tab, 4, 44, 118)
     tab.finger_up()
-    expect tab.attribute("Pause", "aria-pressed") != "true"
+    expect not is_paused(tab)
 
     // The page scrolls down to the cards' last buttons, and back up to all of the top bar's.
     for (way, buttons) in [(1.0, ".jar:last-of-type button"), (-1.0, "main > header button")] {
@@ -1005,7 +819,7 @@ fn expect_verdict_put_away(tab: BrowserTab, press: fn()) {
   tab.click("Close")
   press()
   wait(200ms)
-  expect tab.count(css(".standing")) == 0 and tab.attribute("Pause", "aria-pressed") == "true"
+  expect tab.count(css(".standing")) == 0 and is_paused(tab)
   tab.click("Notebook")
   expect tab.texts(css(".jar, .notebook")) == kept
 
@@ -1036,40 +850,31 @@ fn enabled_minuses(tab: BrowserTab) -> List<Ingredient> {
   Ingredient.all.filter(one => tab.is_enabled("Take {one.name} from jar 1"))
 }
 
-// The page obeys on its next frame.
-fn click_each(tab: BrowserTab, buttons: [Str]) {
-  for button in buttons {
-    tab.click(button)
-    wait(50ms)
-  }
-}
-
 test "a minus ends a pause, lowers its own jar's level, and clears its clock alone" {
   set_time_limit(20m)
-  tab = open_kitchen()
-  for jar in [2, 4] { tab.click("Empty jar {jar}") }
-  expect wait_until_separated(tab) == "0:13"
+  tab = open_kitchen(kept: [1, 3])
+  expect wait_for_time(tab, 1) == "0:13"
   click_each(tab, ["Pause", "Take oil from jar 1"])
-  expect tab.attribute("Pause", "aria-pressed") != "true"
+  expect not is_paused(tab)
   expect card_amounts(tab) == ["3,4,0", "0,0,0", "4,4,2", "0,0,0"]
-  expect tab.texts(css(".clock"))[..3] == ["not timed", "not timed", "0:13"]
+  expect clocks(tab)[..3] == ["not timed", "not timed", "0:13"]
 
   wait(2s)
   look(tab, frames: 8)
-  expect is_oil(color_in(tab, 0, 60, 78)) and not colors_up(tab, 0, 60, 88, 96).any(is_oil)
-  expect colors_up(tab, 2, 60, 88, 96).any(is_oil)
+  expect is_oil(color_in(tab, 1, 60, 78)) and not colors_up(tab, 1, 60, 88, 96).any(is_oil)
+  expect colors_up(tab, 3, 60, 88, 96).any(is_oil)
   expect notebook_rows(tab) == ["4 4 0 Standard 0:13 0:13 1"]
 }
 
 test "a minus is disabled at zero, and for the last liquid under mustard" {
   set_time_limit(8m)
-  tab = open_kitchen()
-  for jar in 1..=4 { click_each(tab, ["Empty jar {jar}"]) }
+  tab = open_kitchen(kept: [])
+  wait(200ms)
   click_each(tab, ["Add oil to jar 1"])
   wait(900ms)
-  expect tab.texts(css(".verdict"))[0] == "Needs vinegar" and enabled_minuses(tab) == [:oil]
+  expect heading(tab, 1) == "Needs vinegar" and enabled_minuses(tab) == [:oil]
   click_each(tab, ["Take oil from jar 1"])
-  expect tab.texts(css(".verdict"))[0] == "Empty" and enabled_minuses(tab) == []
+  expect heading(tab, 1) == "Empty" and enabled_minuses(tab) == []
 
   click_each(tab, ["Add oil to jar 1", "Add mustard to jar 1"])
   wait(4s)
@@ -1077,7 +882,7 @@ test "a minus is disabled at zero, and for the last liquid under mustard" {
   click_each(tab, ["Take mustard from jar 1"])
   expect card_amounts(tab)[0] == "1,0,0" and enabled_minuses(tab) == [:oil]
   click_each(tab, ["Take oil from jar 1"])
-  expect tab.texts(css(".verdict"))[0] == "Empty" and enabled_minuses(tab) == []
+  expect heading(tab, 1) == "Empty" and enabled_minuses(tab) == []
 }
 
 test "the keyboard reaches a minus, which makes room in a full jar" {
@@ -1095,16 +900,16 @@ test "the keyboard reaches a minus, which makes room in a full jar" {
 
   expect card_amounts(tab) == ["4,4,0", "6,2,0", "4,4,2", "4,4,4"]
   expect pluses.all(plus => tab.is_enabled(plus))
-  expect tab.texts(css(".coverage"))[1] == "0% of edge coated"
+  expect tab.texts(on_card(2, ".coverage")) == ["0% of edge coated"]
 }
 
 test "on a phone, a card shows each amount, its name and both its buttons, for a finger" {
   set_time_limit(8m)
-  tab = open_on_phone(1)
-  parts = css(".jar:nth-of-type(1) .ingredient > *")
+  tab = open_on_phone(kept: [1])
+  parts = on_card(1, ".ingredient > *")
   expect_on_phone(tab, parts, 9)
   expect tab.bounding_boxes(parts).all(box => box.y + box.height <= 760)
-  expect tab.texts(css(".held"))[..3] == ["4 oil", "4 vinegar", "0 mustard"]
+  expect tab.texts(on_card(1, ".held")) == ["4 oil", "4 vinegar", "0 mustard"]
 
   // A finger near the edge that a minus shares with its plus still finds the minus.
   minus = tab.bounding_box("Take oil from jar 1")
@@ -1117,7 +922,7 @@ test "on a phone, a card shows each amount, its name and both its buttons, for a
 
   for _ in 0..6 { tab.tap("Add vinegar to jar 1") }
   wait(50ms)
-  expect tab.texts(css(".held"))[..3] == ["0 oil", "10 vinegar", "0 mustard"]
+  expect tab.texts(on_card(1, ".held")) == ["0 oil", "10 vinegar", "0 mustard"]
   expect_on_phone(tab, parts, 9)
 }
 
@@ -1134,8 +939,8 @@ test "the notebook's note names every way to start a routine, and every way to s
 
 test "on a phone, all of a notebook's row can be read without scrolling sideways" {
   set_time_limit(20m)
-  tab = open_on_phone(1)
-  time = wait_until_separated(tab)
+  tab = open_on_phone(kept: [1])
+  time = wait_for_time(tab, 1)
   tab.tap("Notebook")
   cells = css("tbody td, tbody th")
   expect tab.texts(cells) == ["4", "4", "0", "Standard", time, time, "1"]
@@ -1146,11 +951,11 @@ test "on a phone, all of a notebook's row can be read without scrolling sideways
 
 test "on a touch screen, each jar's part of the form stays inside its box" {
   set_time_limit(8m)
-  tab = open_on_phone(4)
+  tab = open_on_phone()
   tab.tap("Compare")
   tab.tap("Include jar 4")
   expect_on_phone(tab, css(".choice button, .amount > span, form footer button"), 42)
-  for jar in 1..=4 {
+  for jar in all_jars {
     expect not tab.overflows_horizontally(css(".choice:nth-child({jar})"))
   }
 
@@ -1159,50 +964,43 @@ test "on a touch screen, each jar's part of the form stays inside its box" {
 
 test "on a phone, the round and Stop are in view, and a chosen jar's amounts fit their card" {
   set_time_limit(8m)
-  tab = open_on_phone(4)
+  tab = open_on_phone()
   tab.tap("Compare")
   tab.tap("Start")
   wait(500ms)
   expect disabled_buttons(tab) == [8, 8, 8, 8] and standing(tab) == "Round 1 of 3"
   expect Ingredient.all.all(one => not tab.overflows_horizontally("Add {one.name} to jar 1"))
-  expect_on_phone(tab, css(".jar:nth-of-type(1) .held"), 3)
+  expect_on_phone(tab, on_card(1, ".held"), 3)
   expect_on_phone(tab, css("main > header button, .standing [role=status]"), 7)
   expect tab.bounding_box("Stop").y < 200
 }
 
 // The first jar has just been whisked into a few droplets and many specks.
 fn open_with_specks() -> BrowserTab {
-  tab = open_kitchen()
-  for jar in 2..=4 { tab.click("Empty jar {jar}") }
-  wait(50ms)
-  tab.click("Compare")
-  choose(tab, 1, 1, 9, 0)
-  choose(tab, 2, 1, 1, 0)
-  for jar in [3, 4] { tab.click("Include jar {jar}") }
-  tab.click("Start")
-  wait(8s)
-  expect droplet_count(tab) > 80
+  tab = open_kitchen(kept: [])
+  start_comparison(tab, [(1, 9, 0), (1, 1, 0)])
+  wait(7950ms)
+  expect droplet_count(tab, 1) > 80
   tab
 }
 
 test "the bar of sizes is filled to its end, and no segment is too thin to show its oil" {
   set_time_limit(20m)
   tab = open_with_specks()
-  bar = tab.bounding_box(css(".jar:nth-of-type(1) .sizes"))
-  segments = tab.bounding_boxes(css(".jar:nth-of-type(1) :is(.droplet, .rest)"))
+  bar = tab.bounding_box(on_card(1, ".sizes"))
+  segments = tab.bounding_boxes(on_card(1, ":is(.droplet, .rest)"))
   expect segments.size > 10 and segments.all(segment => segment.width > 1.9)
   expect (segments.sum(segment => segment.width) - bar.width).abs() < 1
-  expect tab.count(css(".jar:nth-of-type(3) :is(.droplet, .rest)")) == 0
+  expect tab.count(on_card(3, ":is(.droplet, .rest)")) == 0
 }
 
 test "no droplet shows in the glass's foot" {
   set_time_limit(20m)
-  tab = open_kitchen()
-  for jar in 1..=3 { tab.click("Empty jar {jar}") }
+  tab = open_kitchen(kept: [4])
   wait(7s)
   look(tab, frames: 8)
-  inside = List.filled_by(60, x => color_in(tab, 3, F64(x) + 14, 3))
-  foot = List.filled_by(60, x => color_in(tab, 3, F64(x) + 14, -3).g)
+  inside = List.filled_by(60, x => color_in(tab, 4, F64(x) + 14, 3))
+  foot = List.filled_by(60, x => color_in(tab, 4, F64(x) + 14, -3).g)
   expect inside.any(is_oil) and inside.any(is_vinegar)
   expect (foot.max() else 255) - (foot.min() else 0) < 25
 }
@@ -1213,7 +1011,7 @@ test "droplets that are too small for an outline show as faint specks" {
   look(tab, frames: 8)
   var specks = 0
   for x in 24..72 by 4 {
-    line = colors_up(tab, 0, F64(x) + 0.5, 10, 110)
+    line = colors_up(tab, 1, F64(x) + 0.5, 10, 110)
     for k in 2..line.size - 2 {
       is_faint = 70 < line[k].g < 130
       if is_faint and line[k - 2].g < 45 and line[k + 2].g < 45 { specks += 1 }
