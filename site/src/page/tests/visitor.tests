@@ -223,3 +223,12 @@ pub fn expect_round_in_3_seconds(tab: BrowserTab, round: Int, rounds: Int) {
   wait(750ms)
   expect standing(tab) == "Round {round} of {rounds}"
 }
+
+// The first jar has just been whisked into a few droplets and many specks.
+pub fn open_with_specks() -> BrowserTab {
+  tab = open_kitchen(kept: [])
+  start_comparison(tab, [(1, 9, 0), (1, 1, 0)])
+  wait(7950ms)
+  expect droplet_count(tab, 1) > 80
+  tab
+}
