@@ -24,10 +24,13 @@ fn expect_dressings_in_view(tab: BrowserTab) {
   }
 }
 
+// These four recipes are too close to call, so their verdict is the longest that there is.
+const close_oils = [5, 7, 8, 9]
+
 fn expect_recipes_apart(tab: BrowserTab, within: Str) {
   names = css("{within} .named-recipe")
   expect tab.texts(names).map(name => name.replace("\u{a0}", " "))
-    == [5, 7, 8, 9].map(oil => "{oil} oil, 1 vinegar, 0 mustard")
+    == close_oils.map(oil => "{oil} oil, 1 vinegar, 0 mustard")
   expect_on_phone(tab, names, 4)
 
   // Each is on one line.
@@ -65,28 +68,12 @@ test "the top bar hides no dressing, whatever it says, with a mouse or a touch s
   expect standing(tab).starts_with("No verdict")
 }
 
-test "on a phone, each of four recipes that are too close to call is apart and unbroken" {
-  set_time_limit(40m)
-  tab = open_on_phone(kept: [])
-  start_comparison(tab, [5, 7, 8, 9].map(oil => (oil, 1, 0)))
-  for round in 1..=3 {
-    _ = wait_for_times(tab, all_jars)
-    if round < 3 { expect_round_in_3_seconds(tab, round + 1, 3) }
-  }
-
-  expect standing(tab).starts_with("Too close to call between")
-  expect_recipes_apart(tab, ".standing")
-  expect not tab.overflows_horizontally(css("html"))
-  tab.tap("Compare")
-  expect_recipes_apart(tab, ".scores h2")
-  expect not tab.overflows_horizontally(css(".compare"))
-}
-
-test "the top bar hides no dressing, before a comparison, during it or with the longest verdict" {
+// One test covers all of this, since the comparison takes minutes to sit through.
+test "the longest verdict is unbroken on a phone, and the top bar hides no dressing at any stage" {
   set_time_limit(40m)
   tab = open_on_phone(kept: [])
   expect_dressings_in_view(tab)
-  start_comparison(tab, [5, 7, 8, 9].map(oil => (oil, 1, 0)))
+  start_comparison(tab, close_oils.map(oil => (oil, 1, 0)))
   expect standing(tab) == "Round 1 of 3"
   expect_dressings_in_view(tab)
 
@@ -95,7 +82,15 @@ test "the top bar hides no dressing, before a comparison, during it or with the 
     if round < 3 { expect_round_in_3_seconds(tab, round + 1, 3) }
   }
 
-  expect tab.count(css(".standing .named-recipe")) == 4
+  tab.resize(390, 760)
+  tab.scroll_by(css(".counter"), 0, -999)
+  expect standing(tab).starts_with("Too close to call between")
+  expect_recipes_apart(tab, ".standing")
+  expect not tab.overflows_horizontally(css("html"))
+  tab.tap("Compare")
+  expect_recipes_apart(tab, ".scores h2")
+  expect not tab.overflows_horizontally(css(".compare"))
+  tab.tap("Close the results")
   expect_dressings_in_view(tab)
 
   // Jar 4 is full. Taking up its whisk ends a pause.
