@@ -1,8 +1,8 @@
 // Compare's form, up to the press of Start.
 import test_tabs { BrowserTab, css, wait }
 import ./visitor {
-  all_jars, card_amounts, choose, clock, clocks, custom_jars, disabled_buttons, expect_on_phone,
-  open_kitchen, open_on_phone, refusal, standing,
+  all_jars, card_amounts, choose, click_each, clock, clocks, custom_jars, disabled_buttons,
+  expect_on_phone, open_kitchen, open_on_phone, refusal, standing,
 }
 
 with test_tabs
@@ -44,6 +44,21 @@ test "the form starts from the jars, says why Start is refused, and changes noth
 
   tab.click("Compare")
   expect form_amounts(tab) == opening and refusal(tab) == ""
+}
+
+test "Escape closes the form, starts nothing, and forgets what was chosen" {
+  set_time_limit(8m)
+  tab = open_kitchen()
+  click_each(tab, ["Compare", "More oil in jar 1", "Include jar 2", "5 rounds"])
+  expect form_amounts(tab)[0] == "5,4,0" and not tab.is_checked("Include jar 2")
+  tab.press("escape")
+  wait(50ms)
+  expect tab.count(css("dialog")) == 0 and standing(tab) == ""
+
+  tab.click("Compare")
+  expect form_amounts(tab) == ["4,4,0", "4,4,1", "4,4,2", "4,4,4"]
+  expect tab.is_checked("Include jar 2")
+  expect tab.texts(css(".segmented [aria-pressed=true]")) == ["3 rounds"]
 }
 
 test "Enter on a checkbox does nothing, and Enter on Start starts" {

@@ -1,7 +1,8 @@
 // What the magnifier shows, and how it's moved.
-import test_tabs { BrowserTab, wait }
+import test_tabs { BrowserTab, css, wait }
 import ./visitor {
-  JarNumber, color_in, colors_up, is_mustard, is_oil, is_vinegar, look, open_kitchen, point_in,
+  JarNumber, color_in, colors_up, is_mustard, is_oil, is_paused, is_vinegar, look, open_kitchen,
+  point_in, takes_whisk,
 }
 
 with test_tabs
@@ -58,4 +59,19 @@ test "the arrow keys take the magnifier to each jar, and up and down, but not of
   expect not is_magnified(tab, 4)
   for _ in 0..20 { tab.press("up") }
   expect is_magnified(tab, 4)
+}
+
+test "the magnifier changes the line under the title, and a press under it takes up no whisk" {
+  set_time_limit(8m)
+  tab = open_kitchen()
+  tab.click("Pause")
+  tab.click("Magnify")
+  expect tab.texts(css("hgroup p"))
+    == ["Each cell on a droplet's edge has room for four grains of mustard."]
+  expect not takes_whisk(tab, 1, 44, 48)
+
+  tab.click("Magnify")
+  expect tab.texts(css("hgroup p"))
+    == ["Drag in a jar to whisk it. Which recipe stays blended longest?"]
+  expect is_paused(tab) and takes_whisk(tab, 1, 44, 48)
 }

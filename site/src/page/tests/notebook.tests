@@ -1,8 +1,8 @@
 // The notebook's rows and its note.
 import test_tabs { css, wait }
 import ./visitor {
-  custom_jars, expect_on_phone, notebook_rows, open_kitchen, open_on_phone, wait_for_time,
-  whisk_by_hand,
+  custom_jars, expect_on_phone, notebook_rows, open_kitchen, open_on_phone, rows_shown,
+  wait_for_time, whisk_by_hand,
 }
 
 with test_tabs
@@ -25,6 +25,20 @@ test "a time by hand is marked on its card, and has its own row in the notebook"
   second = wait_for_time(tab, 1)
   expect custom_jars(tab) == []
   expect notebook_rows(tab) == [custom, "4 4 0 Standard {max(first, second)} {second} 2"]
+}
+
+test "an open notebook fills as jars separate, longest first, and a heading sorts it" {
+  set_time_limit(30m)
+  tab = open_kitchen(kept: [1, 2])
+  (plain, sharp) = ("4 4 0 Standard 0:13 0:13 1", "4 4 1 Standard 0:19 0:19 1")
+  tab.click("Notebook")
+  expect tab.is_visible("A recipe is written down here when it separates.")
+  wait(21s)
+  expect rows_shown(tab) == [plain]
+  wait(6s)
+  expect rows_shown(tab) == [sharp, plain]
+  tab.click("Mustard")
+  expect rows_shown(tab) == [plain, sharp]
 }
 
 test "the notebook's note names every way to start a routine, and every way to spoil one" {

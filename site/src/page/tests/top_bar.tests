@@ -128,3 +128,20 @@ test "the keyboard puts away the box of a comparison that was stopped" {
     })
   }
 }
+
+test "Whisk all's tip follows a comparison, and a box that's put away stays away" {
+  set_time_limit(8m)
+  tab = open_kitchen()
+  expect tab.attribute("Whisk all", "data-tip") == "Every jar gets the same strokes."
+  click_each(tab, ["Compare", "Start"])
+  expect tab.attribute("Whisk all", "data-tip")
+    == "The jars that are left out get the same strokes."
+  click_each(tab, ["Stop"])
+  expect tab.attribute("Whisk all", "data-tip") == "Every jar gets the same strokes."
+
+  expect tab.count(css(".standing")) == 1
+  for button in ["Put the verdict away", "Compare", "Close", "Whisk all"] {
+    click_each(tab, [button])
+    expect tab.count(css(".standing")) == 0
+  }
+}

@@ -160,6 +160,11 @@ pub fn wait_for_times(tab: BrowserTab, jars: [JarNumber]) -> List<Text> {
 
 pub fn wait_for_time(tab: BrowserTab, jar: JarNumber) -> Text { wait_for_times(tab, [jar])[0] }
 
+// The open notebook's rows, from the top down.
+pub fn rows_shown(tab: BrowserTab) -> List<Text> {
+  tab.texts(css("tbody td, tbody th")).chunks(7).map(cells => cells.join(" "))
+}
+
 // Opens the notebook, reads it and closes it.
 pub fn notebook_rows(tab: BrowserTab) -> List<Text> {
   tab.click("Notebook")
@@ -167,7 +172,7 @@ pub fn notebook_rows(tab: BrowserTab) -> List<Text> {
   expect columns == ["Oil", "Vinegar", "Mustard", "Whisking", "Longest", "Latest", "Tries"]
   expect tab.has_text(css(".notebook"), "Standard means")
   expect not tab.overflows_horizontally(css("td", text: "Standard"))
-  rows = tab.texts(css("tbody td, tbody th")).chunks(7).map(cells => cells.join(" "))
+  rows = rows_shown(tab)
   tab.click("Close")
   rows.sorted()
 }
