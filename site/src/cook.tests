@@ -70,7 +70,7 @@ pub fn card(kitchen: Kitchen, jar: JarIndex) -> Reading { kitchen.readings()[jar
 // Such as "Separated after, 0:13".
 pub fn card_says(kitchen: Kitchen, jar: JarIndex) -> Text {
   reading = card(kitchen, jar)
-  "{wording.verdict(reading)}, {wording.clock(reading)}"
+  "{wording.heading(reading)}, {wording.clock(reading)}"
 }
 
 pub fn is_stopped(kitchen: Kitchen, jar: JarIndex) -> Bool {

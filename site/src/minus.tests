@@ -76,7 +76,7 @@ test "a spoonful that's still to come is called off" {
 
 test "of a spoonful that has half landed, only that half comes out" {
   set_time_limit(5m)
-  (spoons, verdict) = each((0, "Empty"), (2, "Needs vinegar"))
+  (spoons, heading) = each((0, "Empty"), (2, "Needs vinegar"))
   var kitchen = made(spoons, 0, 0)
   kitchen.obey(:add(0, :oil))
   run_until(edit kitchen, now => counted_in(now, 0).0 >= 1056 * spoons + 528)
@@ -84,7 +84,7 @@ test "of a spoonful that has half landed, only that half comes out" {
   expect counted_in(kitchen, 0) == (1056 * spoons, 0, 0) and kitchen.snapshots()[0].stream is none
   run(edit kitchen, two_seconds)
   expect counted_in(kitchen, 0) == (1056 * spoons, 0, 0)
-    and wording.verdict(card(kitchen, 0)) == verdict
+    and wording.heading(card(kitchen, 0)) == heading
 }
 
 test "a blended jar stays blended, but isn't timed, and has room again" {
@@ -146,7 +146,7 @@ test "the last liquid can't be taken from under mustard, or anything from nothin
   expect (kitchen.cells(), kitchen.readings()) == before
 
   for one in [Ingredient.mustard, :oil] { kitchen.obey(:take_out(0, one)) }
-  expect counted_in(kitchen, 0) == (0, 0, 0) and wording.verdict(card(kitchen, 0)) == "Empty"
+  expect counted_in(kitchen, 0) == (0, 0, 0) and wording.heading(card(kitchen, 0)) == "Empty"
 }
 
 test "oil rests on the bottom once the vinegar has gone, and is one droplet" {

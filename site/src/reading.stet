@@ -45,7 +45,7 @@ pub fn Reading.of(jar: Jar) -> Reading {
   }
 }
 
-// A card's verdict comes from the sizes that are drawn beside it, so the two can't disagree.
+// A card's heading comes from the sizes that are drawn beside it, so the two can't disagree.
 pub fn Reading.is_separated(self) -> Bool {
   claim result == separation.is_separated(@sizes)
 

@@ -9,7 +9,7 @@ import ../rules/separation { is_pool, pooled_percent }
 pub view Card(jar: JarIndex, reading: Reading, is_taking_part: Bool, on.order: Order) {
   <section class="jar" class.separated={reading.is_separated()} aria-label="Jar {jar + 1}">
     <h2>
-      <span class="verdict">{wording.verdict(reading)}</span>
+      <span class="heading">{wording.heading(reading)}</span>
       <span class="clock" class.unset={reading.stopwatch.time() is none}>
         {wording.clock(reading)}
       </span>

@@ -16,7 +16,8 @@ pub fn minutes_and_seconds(steps: Int) -> Text {
 expect minutes_and_seconds(59) == "0:00"
 expect minutes_and_seconds(65 * 60) == "1:05"
 
-pub fn verdict(reading: Reading) -> Text {
+// The words beside a card's clock.
+pub fn heading(reading: Reading) -> Text {
   spec is_dressing = reading.sizes.size > 0 and reading.recipe.vinegar > 0
   spec says_separated = result == "Separated" or result == "Separated after"
 

@@ -2,7 +2,7 @@ import ../comparing/verdict { Series }
 import ../recipe { Recipe, Spoons }
 import ../rules/stopwatch { Stopwatch }
 
-fn heading(vinegar: Spoons, sizes: [u16], watch: Stopwatch) -> Text {
+fn card_says(vinegar: Spoons, sizes: [u16], watch: Stopwatch) -> Text {
   shown = Reading {
     recipe: Recipe { oil: 1, vinegar, mustard: 0 },
     stopwatch: watch,
@@ -11,10 +11,10 @@ fn heading(vinegar: Spoons, sizes: [u16], watch: Stopwatch) -> Text {
     coverage: 0,
   }
 
-  "{verdict(shown)}, {clock(shown)}"
+  "{heading(shown)}, {clock(shown)}"
 }
 
-test heading {
+test card_says {
   0, [], :unset                           => "Empty, not timed"
   0, [50], :unset                         => "Needs vinegar, not timed"
   1, [], :unset                           => "Needs oil, not timed"

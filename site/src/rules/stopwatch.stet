@@ -25,7 +25,7 @@ pub fn Stopwatch.time(self) -> Size? {
 }
 
 pub fn Stopwatch.after_step(self, is_whisked: Bool, is_separated: Bool) -> Stopwatch {
-  // Only a verdict of "separated" gives it a new final time, which is the time that it had reached.
+  // Only a separated dressing gives it a new final time, which is the time that it had reached.
   claim if result.final_time() is some(time) and @final_time() != time {
     is_separated and self == :running(time) and result == :stopped(time)
   }

@@ -118,7 +118,7 @@ pub fn is_mustard(c: TestColor) -> Bool { c.r > 200 and c.g > 185 and 100 < c.b 
 // The parts of one jar's card that match a selector.
 pub fn on_card(jar: JarNumber, selector: Str) -> Text { css(".jar:nth-of-type({jar}) {selector}") }
 
-pub fn headings(tab: BrowserTab) -> List<Text> { tab.texts(css(".verdict")) }
+pub fn headings(tab: BrowserTab) -> List<Text> { tab.texts(css(".heading")) }
 
 pub fn heading(tab: BrowserTab, jar: JarNumber) -> Text { headings(tab)[jar - 1] }
 
