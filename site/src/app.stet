@@ -7,7 +7,7 @@ import widgets/shortcuts { Command }
 import widgets/tooltips
 import ./page/card { Card }
 import ./page/compare { Compare }
-import ./page/results { Results }
+import ./page/notebook_dialog { NotebookDialog }
 import ./page/session
 import ./page/standing { Standing }
 
@@ -46,7 +46,7 @@ view Page() {
     </div>
     if session.has_gpu == false { <p class="alert no-gpu">"This page needs WebGPU."</p> }
     if session.is_notebook_open {
-      <Results entries={session.results} on.close={session.close_notebook()}/>
+      <NotebookDialog entries={session.notebook_entries} on.close={session.close_notebook()}/>
     }
     if @is_compare_open { <Compare on.close={@is_compare_open = false}/> }
     <tooltips.Tooltips/>

@@ -79,7 +79,7 @@ pub fn is_stopped(kitchen: Kitchen, jar: JarIndex) -> Bool {
 
 // The notebook's rows for one recipe.
 pub fn rows_of(kitchen: Kitchen, recipe: Recipe) -> List<Entry> {
-  kitchen.results().filter(entry => entry.recipe == recipe)
+  kitchen.notebook_entries().filter(entry => entry.recipe == recipe)
 }
 
 pub fn cells_in(kitchen: Kitchen, jar: JarIndex) -> List<Cell> {

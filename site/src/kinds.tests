@@ -50,7 +50,7 @@ test "a routine is only Standard if the last spoonful has landed before it's cal
   run(edit kitchen, delay)
   kitchen.obey(:whisk(2))
   expect_first_time(edit kitchen, 2, kind)
-  expect kitchen.results()[0].recipe.mustard == 3
+  expect kitchen.notebook_entries()[0].recipe.mustard == 3
 }
 
 test "a spoonful that's added during a routine makes it Custom, unless it's refused" {
@@ -111,14 +111,16 @@ test "a stir that's too light to blend a jar leaves its time Standard" {
   set_time_limit(5m)
   var kitchen = opening_race([0])
   expect_first_time(edit kitchen, 0, :standard)
-  (time, rows) = (clock(kitchen, 0), kitchen.results())
+  (time, rows) = (clock(kitchen, 0), kitchen.notebook_entries())
   run(edit kitchen, 10 * steps_per_second)
 
   run(edit kitchen, 20, hand: Hand { jar: 0, at: vec2(44, 105) })
   expect card(kitchen, 0).stopwatch is :stirred(_, _)
   run(edit kitchen, 5 * steps_per_second)
   expect card(kitchen, 0).stopwatch is :stopped(_)
-  expect clock(kitchen, 0) == time and not is_marked(kitchen, 0) and kitchen.results() == rows
+  expect clock(kitchen, 0) == time
+    and not is_marked(kitchen, 0)
+    and kitchen.notebook_entries() == rows
 }
 
 test "a Custom final time keeps its mark until a routine replaces it" {
@@ -152,7 +154,7 @@ test "a Custom clock that stops before a new routine arrives is written down as 
   run(edit kitchen, scout.steps_taken() - kitchen.steps_taken() - 2)
   kitchen.obey(:whisk(0))
   run(edit kitchen, 2)
-  expect kitchen.results() == scout.results() and is_marked(kitchen, 0)
+  expect kitchen.notebook_entries() == scout.notebook_entries() and is_marked(kitchen, 0)
 }
 
 test "Whisk all gives a Standard time at any depth" {
@@ -193,7 +195,7 @@ test "a slow stir is Custom from the moment that it wets the whisk, and restarts
   for step in 0..200 * steps_per_second {
     expect is_marked(kitchen, 3) == is_tip_wet(kitchen, 3) and clock(kitchen, 3) == start + step
     kitchen.step(along_stir(3, cells_a_second * F32(step) / steps_per_second))
-    if kitchen.results() != [] { break }
+    if kitchen.notebook_entries() != [] { break }
   }
 
   expect_first_time(edit kitchen, 3, :custom)
@@ -204,12 +206,12 @@ test "a whisk that's held in the neck until the jar separates leaves the race as
   var kitchen = opening_race([0, 1, 2])
   run(edit kitchen, 8 * steps_per_second)
   run(edit kitchen, 13 * steps_per_second, hand: in_neck(0))
-  expect kitchen.results().size == 1
+  expect kitchen.notebook_entries().size == 1
 
   run(edit kitchen, 30 * steps_per_second)
-  expect kitchen.results().map(row => (row.recipe.mustard, row.latest / steps_per_second))
+  expect kitchen.notebook_entries().map(row => (row.recipe.mustard, row.latest / steps_per_second))
     == [(0, 13), (1, 19), (2, 43)]
-  expect kitchen.results().all(row => row.kind == :standard)
+  expect kitchen.notebook_entries().all(row => row.kind == :standard)
 }
 
 test "a dip after the opening race leaves the race's row as it was" {
@@ -217,13 +219,13 @@ test "a dip after the opening race leaves the race's row as it was" {
   var kitchen = kitchen_with([2])
   kitchen.obey(:whisk_all)
   run_until(edit kitchen, now => is_stopped(now, 2))
-  raced = kitchen.results()[0]
+  raced = kitchen.notebook_entries()[0]
   expect raced.tries == 1 and raced.latest / steps_per_second == 43
 
   run(edit kitchen, 30, hand: in_dressing(2))
   run(edit kitchen, 10 * steps_per_second)
-  expect kitchen.results()[0] == raced
-  expect kitchen.results().map(entry => entry.kind) == [:standard, :custom]
+  expect kitchen.notebook_entries()[0] == raced
+  expect kitchen.notebook_entries().map(entry => entry.kind) == [:standard, :custom]
 }
 
 type Meddling = whisk | whisk_all | hold(x: u8, y: u8) | rest
@@ -233,7 +235,7 @@ type Meddlings = List<Meddling> where it.size <= 6
 test "no whisking that a hand ends adds to a routine's row" (meddlings: Meddlings, last_x: u8) {
   set_time_limit(20m)
   var kitchen = kitchen_with_row(Recipe { oil: 1, vinegar: 1, mustard: 0 }, 600)
-  raced = kitchen.results()[0]
+  raced = kitchen.notebook_entries()[0]
 
   for meddling in meddlings + [Meddling.hold(last_x, 0)] {
     if meddling == :whisk { kitchen.obey(:whisk(0)) }
@@ -252,5 +254,5 @@ test "no whisking that a hand ends adds to a routine's row" (meddlings: Meddling
     run_until(edit kitchen, now => is_stopped(now, 0))
   }
 
-  expect kitchen.results()[0] == raced
+  expect kitchen.notebook_entries()[0] == raced
 }

@@ -222,7 +222,7 @@ spec fn ended_trial(before: Jar, after: Jar) -> [Trial] {
   }
 }
 
-// `is_studied` says that the cook is looking at the results, with the magnifier or the notebook.
+// `is_studied` says that the cook is using the magnifier or the notebook.
 export fn Kitchen.step(edit self, hand: Hand?, is_studied: Bool = false) {
   spec begins_round = old @comparison is some(latest) and latest.is_round_due(is_studied)
 
@@ -404,7 +404,7 @@ export fn Kitchen.readings(self) -> List<Reading> {
   @jars.map(Reading.of)
 }
 
-export fn Kitchen.results(self) -> List<Entry> {
+export fn Kitchen.notebook_entries(self) -> List<Entry> {
   claim notebook.is_summary(result, @notebook.trials)
 
   @notebook.entries()

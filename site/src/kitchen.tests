@@ -80,10 +80,10 @@ test "a routine that ends before the pouring gives no time, and the automatic ro
   expect kitchen.steps_taken() == 639 and card_says(kitchen, 0).ends_with("not timed")
 
   run_until(edit kitchen, now => now.jars[0].whisk.routine_left > 0)
-  expect kitchen.steps_taken() == 639 + 25 * 60 and kitchen.results() == []
+  expect kitchen.steps_taken() == 639 + 25 * 60 and kitchen.notebook_entries() == []
   run_until(edit kitchen, now => is_stopped(now, 0))
   expect card_says(kitchen, 0) == "Separated after, 0:10"
-  expect kitchen.results()
+  expect kitchen.notebook_entries()
     == [Entry { recipe, kind: :standard, tries: 1, latest: 639, longest: 639 }]
 }
 
@@ -93,12 +93,12 @@ test "studying holds off a round that's due, and the next is Standard and 25 sec
   kitchen.idle_steps = patience
   kitchen.step(none, is_studied: true)
   run(edit kitchen, 25 * steps_per_second)
-  expect kitchen.jars.all(jar => jar.whisk.routine_left == 0) and kitchen.results() == []
+  expect kitchen.jars.all(jar => jar.whisk.routine_left == 0) and kitchen.notebook_entries() == []
 
   kitchen.step(none)
   expect kitchen.jars.all(jar => jar.whisk.routine_left > 0)
   run_until(edit kitchen, now => is_stopped(now, 0))
-  expect kitchen.results().map(entry => entry.kind) == [:standard]
+  expect kitchen.notebook_entries().map(entry => entry.kind) == [:standard]
 }
 
 test "studying changes nothing in pouring, a routine or a clock" {
@@ -115,7 +115,8 @@ test "studying changes nothing in pouring, a routine or a clock" {
     expect studied.readings() == ignored.readings()
   }
 
-  expect studied.results().size == 1 and studied.results() == ignored.results()
+  expect studied.notebook_entries().size == 1
+    and studied.notebook_entries() == ignored.notebook_entries()
 }
 
 test "the notebook has both times of a dead heat, and none from a jar that was disturbed" {
@@ -133,7 +134,7 @@ test "the notebook has both times of a dead heat, and none from a jar that was d
 
   time = final_time(kitchen, 0)
   expect final_time(kitchen, 3) == time
-  expect kitchen.results()
+  expect kitchen.notebook_entries()
     == [Entry { recipe: plain, kind: :standard, tries: 2, latest: time, longest: time }]
 }
 

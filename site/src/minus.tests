@@ -54,7 +54,7 @@ test "a separated jar loses a spoonful from its layer of oil, and is then a new 
 
   kitchen.obey(:whisk(0))
   run_until(edit kitchen, now => is_stopped(now, 0))
-  rows = kitchen.results().filter(row => row.recipe.mustard == 0)
+  rows = kitchen.notebook_entries().filter(row => row.recipe.mustard == 0)
   expect rows.map(row => (Int(row.recipe.oil), row.kind, row.tries))
     == [(4, Kind.standard, 1), (3, Kind.standard, 1)]
 }
@@ -101,7 +101,7 @@ test "a blended jar stays blended, but isn't timed, and has room again" {
 
   // It's next whisked by the automatic round.
   run(edit kitchen, 22 * steps_per_second)
-  expect card(kitchen, 0).stopwatch == :unset and kitchen.results() == []
+  expect card(kitchen, 0).stopwatch == :unset and kitchen.notebook_entries() == []
   run(edit kitchen, 3 * steps_per_second)
   expect card(kitchen, 0).stopwatch == :running(0)
 }
@@ -190,7 +190,8 @@ test "a minus spoils a routine, unless it's refused or comes before the call" {
   kitchen.obey(:take_out(0, ingredient))
   if delay == 0 { kitchen.obey(:whisk(0)) }
   run_until(edit kitchen, now => is_stopped(now, 0))
-  expect kitchen.results().map(row => (row.recipe, row.kind)) == [(card(kitchen, 0).recipe, kind)]
+  expect kitchen.notebook_entries().map(row => (row.recipe, row.kind))
+    == [(card(kitchen, 0).recipe, kind)]
 }
 
 // Jar 4 has had three strokes by hand and then a rest, 160 steps in all, and isn't yet blended.
@@ -217,7 +218,7 @@ test "a blend that follows a stir starts a Custom clock, unless a minus comes be
   expect kitchen.steps_taken() == 165
   if has_minus {
     run(edit kitchen, 10 * steps_per_second)
-    expect wording.clock(card(kitchen, 3)) == "not timed" and kitchen.results() == []
+    expect wording.clock(card(kitchen, 3)) == "not timed" and kitchen.notebook_entries() == []
   } else {
     expect card(kitchen, 3).stopwatch == :running(0) and card(kitchen, 3).is_custom
   }

@@ -62,8 +62,8 @@ test "the opening race is finished in the order of the jars' mustard, with READM
     expect not kitchen.readings().any(reading => reading.is_custom)
   }
 
-  expect kitchen.results().map(entry => entry.recipe) == recipes[..3]
-  expect kitchen.results().all(entry => entry.tries == 1 and entry.kind == :standard)
+  expect kitchen.notebook_entries().map(entry => entry.recipe) == recipes[..3]
+  expect kitchen.notebook_entries().all(entry => entry.tries == 1 and entry.kind == :standard)
   expect kitchen.readings()[3].stopwatch is :running(_)
 
   run(edit kitchen, 95 * steps_per_second)
@@ -71,7 +71,7 @@ test "the opening race is finished in the order of the jars' mustard, with READM
     expect card_says(kitchen, jar) == "Separated after, {time}"
   }
 
-  expect kitchen.results().map(entry => entry.recipe) == recipes
-  expect kitchen.results().map(entry => entry.latest) == [811, 1140, 2633, 8932]
-  expect kitchen.results().all(entry => entry.tries == 1 and entry.kind == :standard)
+  expect kitchen.notebook_entries().map(entry => entry.recipe) == recipes
+  expect kitchen.notebook_entries().map(entry => entry.latest) == [811, 1140, 2633, 8932]
+  expect kitchen.notebook_entries().all(entry => entry.tries == 1 and entry.kind == :standard)
 }

@@ -74,7 +74,9 @@ test "each round has fresh batches, and the table agrees with the notebook" {
 
   // Of the opening race only jar 3 has a row, and its time is still on its card.
   [third] = rows_of(kitchen, Recipe { oil: 4, vinegar: 4, mustard: 2 }) else panic("it has no row")
-  expect kitchen.results().size == 3 and third.tries == 1 and third.latest / steps_per_second == 43
+  expect kitchen.notebook_entries().size == 3
+    and third.tries == 1
+    and third.latest / steps_per_second == 43
   expect card(kitchen, 2).stopwatch == :stopped(third.latest)
 }
 
@@ -123,7 +125,7 @@ test "after Stop the unfinished round counts for nobody, and the jars carry on" 
   kitchen.step(none)
   expect card(kitchen, 1).stopwatch == :running(time + 1)
   run_until(edit kitchen, now => is_stopped(now, 1))
-  expect kitchen.results().map(row => (row.recipe, row.kind, row.tries))
+  expect kitchen.notebook_entries().map(row => (row.recipe, row.kind, row.tries))
     == [(oily, Kind.standard, 2), (sharp, Kind.standard, 2)]
 
   kitchen.obey(:add(0, :mustard))
@@ -157,7 +159,7 @@ test "Stop after four rounds of five gives a verdict, in jars that aren't side b
 
   // The tie at 0:05 leaves it 15 pairs of 16.
   expect Verdict.of(table) == :lasts_longest(mild)
-  expect kitchen.results().map(row => (row.recipe, row.kind, row.tries))
+  expect kitchen.notebook_entries().map(row => (row.recipe, row.kind, row.tries))
     == [(oily, Kind.standard, 4), (mild, Kind.standard, 4)]
 }
 
@@ -208,7 +210,7 @@ test "a routine outlives Stop, and the automatic round comes back" {
   run(edit kitchen, 2 * steps_per_second)
   kitchen.obey(:stop)
   run_until(edit kitchen, now => is_stopped(now, 0) and is_stopped(now, 1))
-  expect kitchen.results().map(row => row.kind) == [:standard, :standard]
+  expect kitchen.notebook_entries().map(row => row.kind) == [:standard, :standard]
 
   run(edit kitchen, 24 * steps_per_second)
   expect is_stopped(kitchen, 0)
@@ -226,7 +228,7 @@ test "nothing is timed or written down until the routines' whisks have left the 
 
   for _ in 0..380 {
     kitchen.step(none)
-    expect kitchen.results() == []
+    expect kitchen.notebook_entries() == []
     expect kitchen.readings()
       .all(one => not one.is_custom and one.stopwatch.time() is none | some(0))
   }

@@ -17,7 +17,7 @@ const steps_per_reading = 10
 
 pub var has_gpu: Bool? = none
 pub var readings: List<Reading> = []
-pub var results: List<Entry> = []
+pub var notebook_entries: List<Entry> = []
 pub var report: Report? = none
 pub var is_paused = false
 pub var is_magnifying = false
@@ -129,7 +129,9 @@ task play {
       while not @orders.is_empty() { kitchen.obey(@orders.remove(0)) }
       if not @is_paused { advance(edit kitchen, stage) }
       if has_orders or @is_paused or kitchen.steps_taken() % steps_per_reading == 0 {
-        (@readings, @results, @report) = (kitchen.readings(), kitchen.results(), kitchen.report())
+        @readings = kitchen.readings()
+        @notebook_entries = kitchen.notebook_entries()
+        @report = kitchen.report()
       }
 
       steps_due -= 1

@@ -24,7 +24,7 @@ fn Row.of(entry: Entry) -> Row {
   Row { oil, vinegar, mustard, whisking: kind.label, tries, latest, longest }
 }
 
-pub view Results(entries: [Entry], on.close) {
+pub view NotebookDialog(entries: [Entry], on.close) {
   live columns = [
     column("oil", "Oil", width: 64, numeric: true),
     column("vinegar", "Vinegar", width: 100, numeric: true),
