@@ -91,7 +91,7 @@ canvas:active { cursor: grabbing; }
   .figures tbody tr::before, .figures tbody tr::after { content: none; }
   .figures tbody tr > * { display: block; width: auto; height: auto; margin: 0; padding: 0; font-size: 0.875rem; text-align: start; white-space: normal; }
   .figures tbody tr > ::before { position: static; float: none; display: block; width: auto; margin: 0; padding: 0; font: 400 0.7rem/1.5 var(--font-sans); white-space: nowrap; }
-  .scores .figures tbody tr > :first-child { grid-column: 1 / -1; }
+  .results .figures tbody tr > :first-child { grid-column: 1 / -1; }
 
   /* A card takes its first cell for a title, but the notebook's is just one of three amounts. */
   .notebook .figures tbody tr { grid-template-columns: repeat(3, minmax(0, 1fr)) 1.2fr; row-gap: 0.25rem; }

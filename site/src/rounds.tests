@@ -1,8 +1,8 @@
 // Comparisons in a real kitchen.
 import shading { vec2 }
 import ./comparing/comparison { Report }
-import ./comparing/outcome { Outcome }
 import ./comparing/plan { Choice, Length, Plan }
+import ./comparing/round_result { RoundResult }
 import ./comparing/verdict { Verdict }
 import ./cook {
   card, cells_in, counted_in, is_stopped, kitchen_with, opening_race, rows_of, run, run_until,
@@ -43,7 +43,9 @@ fn finish_comparing(edit kitchen: Kitchen) {
   run_until(edit kitchen, now => shown(now).round is none, most_seconds: 600)
 }
 
-fn outcomes(kitchen: Kitchen, jar: JarIndex) -> List<Outcome> { shown(kitchen).table[jar].outcomes }
+fn results(kitchen: Kitchen, jar: JarIndex) -> List<RoundResult> {
+  shown(kitchen).table[jar].results
+}
 
 fn is_at_rest(kitchen: Kitchen, jar: JarIndex) -> Bool {
   card(kitchen, jar).stopwatch is :running(10..=10_800)
@@ -65,7 +67,7 @@ test "each round has fresh batches, and the table agrees with the notebook" {
   finish_comparing(edit kitchen)
   expect Verdict.of(shown(kitchen).table) == :lasts_longest(sharp)
   for jar, recipe in [oily, sharp] {
-    times = outcomes(kitchen, jar).map(one => if one is :separated(time) { Int(time) } else { -1 })
+    times = results(kitchen, jar).map(one => if one is :separated(time) { Int(time) } else { -1 })
     longest = times.max() else 0
     expect times.size == 3 and not times.has(-1)
     expect rows_of(kitchen, recipe)
@@ -107,7 +109,7 @@ test "nothing that the cook does changes the table, and Whisk all whisks the oth
 
   finish_comparing(edit left_alone)
   finish_comparing(edit kitchen)
-  expect shown(kitchen) == shown(left_alone) and outcomes(kitchen, 1).size == 3
+  expect shown(kitchen) == shown(left_alone) and results(kitchen, 1).size == 3
 }
 
 test "after Stop the unfinished round counts for nobody, and the jars carry on" {
@@ -119,7 +121,7 @@ test "after Stop the unfinished round counts for nobody, and the jars carry on" 
   kitchen.obey(:stop)
   stopped = shown(kitchen)
   expect stopped.round is none and not stopped.taking_part.has(true)
-  expect stopped.table.map(series => series.outcomes.size) == [1, 1]
+  expect stopped.table.map(series => series.results.size) == [1, 1]
   expect Verdict.of(stopped.table) == :too_few_rounds
 
   kitchen.step(none)
@@ -137,7 +139,7 @@ test "after Stop the unfinished round counts for nobody, and the jars carry on" 
   kitchen.obey(:compare(plan_for([plain, plain])))
   expect shown(kitchen) == stopped and card(kitchen, 0).recipe.oil == 6
   kitchen.obey(:compare(plan_for([plain, sharp, oily], length: :long)))
-  expect shown(kitchen).table.map(series => series.outcomes.size) == [0, 0, 0]
+  expect shown(kitchen).table.map(series => series.results.size) == [0, 0, 0]
   expect shown(kitchen).round == 1 and shown(kitchen).rounds == 5
 }
 
@@ -153,7 +155,7 @@ test "Stop after four rounds of five gives a verdict, in jars that aren't side b
 
   kitchen.obey(:stop)
   table = shown(kitchen).table
-  expect table.map(series => series.outcomes.map(wording.result_of).join(" "))
+  expect table.map(series => series.results.map(wording.result_of).join(" "))
     == ["0:03 0:05 0:04 0:04", "0:07 0:10 0:05 0:08"]
   expect table.filter_map(series => series.typical()).map(wording.result_of) == ["0:04", "0:07"]
 
@@ -181,7 +183,7 @@ test "a recipe that outlasts every round has no final time, and its clock runs o
   thick = Recipe { oil: 1, vinegar: 1, mustard: 6 }
   var kitchen = comparing([thick, plain])
   finish_comparing(edit kitchen)
-  expect outcomes(kitchen, 0) == List.filled(3, :out_of_time)
+  expect results(kitchen, 0) == List.filled(3, :out_of_time)
   expect shown(kitchen).table[0].typical() == :out_of_time
   expect Verdict.of(shown(kitchen).table) == :lasts_longest(thick)
 
@@ -215,7 +217,7 @@ test "a routine outlives Stop, and the automatic round comes back" {
   run(edit kitchen, 24 * steps_per_second)
   expect is_stopped(kitchen, 0)
   run(edit kitchen, 4 * steps_per_second)
-  expect not is_stopped(kitchen, 0) and outcomes(kitchen, 0) == []
+  expect not is_stopped(kitchen, 0) and results(kitchen, 0) == []
 }
 
 // These batches waver to "separated" just as the whisk is still for a step, at a turn.

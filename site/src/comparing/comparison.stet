@@ -21,13 +21,13 @@ pub type Comparison {
   claim @lanes.size == jar_count
   // Each recipe has exactly one result for each finished round.
   claim every place in @lanes {
-    if place is some(lane) { lane.series.outcomes.size == @finished }
+    if place is some(lane) { lane.series.results.size == @finished }
   }
   claim @finished <= @rounds and (@finished < @rounds or @stage == :ended)
   // No result is carried into the next round.
   claim if @stage is :waiting(_) {
     every place in @lanes {
-      if place is some(lane) { lane.outcome is none and lane.rested == 0 }
+      if place is some(lane) { lane.this_round is none and lane.rested == 0 }
     }
   }
 
@@ -40,7 +40,7 @@ pub spec fn Comparison.has_just_begun(self, plan: Plan) -> Bool {
       match @lanes[jar] {
         some(lane) => choice.is_in
           and lane.series.recipe == choice.recipe
-          and lane.outcome is none
+          and lane.this_round is none
           and lane.rested == 0
         none => not choice.is_in
       }
@@ -87,9 +87,9 @@ pub spec fn Comparison.has_results_from(self, before: Comparison, jars: [Glance]
       (some(was), some(now)) => if @finished == before.finished {
         now == was or now == was.after_step(jars[jar])
       } else {
-        was.after_step(jars[jar]).outcome is some(outcome)
+        was.after_step(jars[jar]).this_round is some(gained)
           and now.series.recipe == was.series.recipe
-          and now.series.outcomes == was.series.outcomes + [outcome]
+          and now.series.results == was.series.results + [gained]
       }
       (none, none) => true
       else => false
@@ -100,7 +100,7 @@ pub spec fn Comparison.has_results_from(self, before: Comparison, jars: [Glance]
 // `jars` are as they stand at the end of a step.
 pub fn Comparison.step(edit self, jars: [Glance], is_studied: Bool) {
   spec has_all_results = every jar, place in old @lanes {
-    if place is some(lane) { lane.after_step(jars[jar]).outcome is not none }
+    if place is some(lane) { lane.after_step(jars[jar]).this_round is not none }
   }
 
   claim @has_results_from(old self, jars) and @rounds == old @rounds
@@ -119,7 +119,7 @@ pub fn Comparison.step(edit self, jars: [Glance], is_studied: Bool) {
   if @stage != :racing { return }
 
   @lanes = List.filled_by(jar_count, jar => @lanes[jar].map(lane => lane.after_step(jars[jar])))
-  if @lanes.any(place => place is some(lane) and lane.outcome is none) { return }
+  if @lanes.any(place => place is some(lane) and lane.this_round is none) { return }
 
   @lanes = @lanes.map(place => place.map(lane => lane.after_round()))
   @finished += 1
@@ -142,7 +142,7 @@ pub fn Comparison.report(self) -> Report {
   }
 
   claim result.table.size == @lanes.count(place => place is not none)
-  claim every series in result.table { series.outcomes.size == @finished }
+  claim every series in result.table { series.results.size == @finished }
 
   Report {
     round: match @stage {

@@ -1,6 +1,6 @@
 // Rounds, with made-up clocks in place of jars.
-import ./outcome { Outcome }
 import ./plan { Choice, Length }
+import ./round_result { RoundResult }
 import ../rules/stopwatch { Stopwatch }
 
 // Jars 2 and 4 take part.
@@ -22,8 +22,8 @@ fn show(edit comparison: Comparison, first: Glance, second: Glance, steps: Int =
   for _ in 0..steps { comparison.step([idle, first, idle, second], false) }
 }
 
-fn outcomes(comparison: Comparison) -> List<List<Outcome>> {
-  comparison.report().table.map(series => series.outcomes)
+fn results(comparison: Comparison) -> List<List<RoundResult>> {
+  comparison.report().table.map(series => series.results)
 }
 
 // How many steps pass before the one in which the next round begins.
@@ -43,15 +43,15 @@ test "each round gives each recipe one result, three seconds apart, until the la
   for round in 1..=rounds {
     expect comparison.report().taking_part == [false, true, false, true]
     show(edit comparison, resting(:stopped(round)), resting(:running(5)), steps: 400)
-    expect comparison.report().round == round and outcomes(comparison)[0].size == round - 1
+    expect comparison.report().round == round and results(comparison)[0].size == round - 1
     show(edit comparison, resting(:stopped(round)), resting(:stopped(100 + round)))
     expect comparison.report().round == if round < rounds { some(round) } else { none }
     expect wait_for_round(edit comparison) == if round < rounds { 180 } else { -1 }
   }
 
   expect comparison.report().taking_part == [false, false, false, false]
-  expect outcomes(comparison)
-    == [1, 101].map(first => List.filled_by(rounds, k => Outcome.separated(first + k)))
+  expect results(comparison)
+    == [1, 101].map(first => List.filled_by(rounds, k => RoundResult.separated(first + k)))
 }
 
 test "studying holds back the next round, and its three seconds then start afresh" {
@@ -65,9 +65,9 @@ test "a clock that reaches 3:00 is over 3:00 for good, and one that stops just s
   var comparison = two_jars()
   show(edit comparison, resting(:running(10_799)), resting(:running(10_798)))
   show(edit comparison, resting(:running(10_800)), resting(:running(10_799)))
-  expect outcomes(comparison) == [[], []]
+  expect results(comparison) == [[], []]
   show(edit comparison, resting(:stopped(10_800)), resting(:stopped(10_799)))
-  expect outcomes(comparison) == [[:out_of_time], [:separated(10_799)]]
+  expect results(comparison) == [[:out_of_time], [:separated(10_799)]]
 }
 
 test "a jar is unblended three seconds after its routine, unless it has blended by then" {
@@ -80,7 +80,7 @@ test "a jar is unblended three seconds after its routine, unless it has blended 
   show(edit comparison, resting(:stirred(none, 0)), resting(:running(0)))
   show(edit comparison, resting(:running(0)), resting(:running(1)), steps: 50)
   show(edit comparison, resting(:stopped(49)), resting(:stopped(50)))
-  expect outcomes(comparison) == [[:unblended], [:separated(50)]]
+  expect results(comparison) == [[:unblended], [:separated(50)]]
 }
 
 // No real clock does this, but a comparison doesn't rely on that.
@@ -89,7 +89,7 @@ test "a clock that stops partway through the routine gives no result" {
   early = Glance { stopwatch: :stopped(1), final_kind: :custom, has_had_routine: false }
   show(edit comparison, early, early)
   show(edit comparison, resting(:stopped(700)), resting(:stirred(1, 0)), steps: 181)
-  expect outcomes(comparison) == [[:separated(700)], [:unblended]]
+  expect results(comparison) == [[:separated(700)], [:unblended]]
 }
 
 test "Stop keeps the finished rounds, and an unfinished one counts for nobody" {
@@ -102,5 +102,5 @@ test "Stop keeps the finished rounds, and an unfinished one counts for nobody" {
 
   comparison.stop()
   expect wait_for_round(edit comparison) == -1 and comparison.report().round is none
-  expect outcomes(comparison) == [[:separated(7)], [:separated(8)]]
+  expect results(comparison) == [[:separated(7)], [:separated(8)]]
 }

@@ -1,5 +1,5 @@
 // One recipe's part in a comparison, and how it gets its result in a round.
-import ./outcome { Outcome, time_limit }
+import ./round_result { RoundResult, time_limit }
 import ./verdict { Series }
 import ../jar { Jar, steps_per_second }
 import ../recipe { Recipe }
@@ -22,14 +22,14 @@ pub fn Glance.of(jar: Jar) -> Glance {
   }
 }
 
-// `outcome` is this round's result, which only joins the series if the round is finished.
+// `this_round` is its result in this round, which only joins the series if the round is finished.
 // `rested` counts the steps since this round's routine, until there's a result.
-pub data Lane { series: Series, outcome: Outcome? = none, rested: Size = 0 }
+pub data Lane { series: Series, this_round: RoundResult? = none, rested: Size = 0 }
 
-pub fn Lane.new(recipe: Recipe) -> Lane { Lane { series: Series { recipe, outcomes: [] } } }
+pub fn Lane.new(recipe: Recipe) -> Lane { Lane { series: Series { recipe, results: [] } } }
 
 pub fn Lane.after_step(take self, jar: Glance) -> Lane {
-  spec is_open = old @outcome is none and jar.has_had_routine
+  spec is_open = old @this_round is none and jar.has_had_routine
 
   // A result is for good, and there's none until the jar has had its whole routine.
   claim result.series == old @series
@@ -39,16 +39,17 @@ pub fn Lane.after_step(take self, jar: Glance) -> Lane {
   // Only a Standard final time counts as separating, and only a running clock runs out of time.
   claim if is_open {
     match jar.stopwatch {
-      :running(time) => result.outcome
-        == if time >= 180 * 60 { some(Outcome.out_of_time) } else { none }
+      :running(time) => result.this_round
+        == if time >= 180 * 60 { some(RoundResult.out_of_time) } else { none }
       :stopped(time) if jar.final_kind == :standard =>
-        result.outcome is some(:separated(kept)) and kept == time
-      else => result.outcome == if old @rested >= 3 * 60 { some(Outcome.unblended) } else { none }
+        result.this_round is some(:separated(kept)) and kept == time
+      else => result.this_round
+        == if old @rested >= 3 * 60 { some(RoundResult.unblended) } else { none }
     }
   }
 
-  if @outcome is not none or not jar.has_had_routine { return self }
-  @outcome = match jar.stopwatch {
+  if @this_round is not none or not jar.has_had_routine { return self }
+  @this_round = match jar.stopwatch {
     :running(time) => if time >= time_limit * steps_per_second { :out_of_time } else { none }
     :stopped(time) if jar.final_kind == :standard => :separated(time)
     else => if @rested >= grace { :unblended } else { none }
@@ -60,6 +61,6 @@ pub fn Lane.after_step(take self, jar: Glance) -> Lane {
 
 // Writes down this round's result, and gets ready for the next.
 pub fn Lane.after_round(take self) -> Lane {
-  @series.outcomes.push(@outcome else panic("the round isn't finished"))
+  @series.results.push(@this_round else panic("the round isn't finished"))
   Lane { series: @series }
 }

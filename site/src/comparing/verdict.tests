@@ -2,13 +2,13 @@ const a = Recipe { oil: 6, vinegar: 2, mustard: 0 }
 const b = Recipe { oil: 6, vinegar: 2, mustard: 1 }
 const c = Recipe { oil: 6, vinegar: 2, mustard: 2 }
 
-fn timed(seconds: Int) -> Outcome { :separated(60 * seconds) }
+fn timed(seconds: Int) -> RoundResult { :separated(60 * seconds) }
 
 fn lasting(recipe: Recipe, seconds: [Int]) -> Series {
-  Series { recipe, outcomes: seconds.map(timed) }
+  Series { recipe, results: seconds.map(timed) }
 }
 
-fn typicals(table: [Series]) -> List<Outcome> { table.filter_map(series => series.typical()) }
+fn typicals(table: [Series]) -> List<RoundResult> { table.filter_map(series => series.typical()) }
 
 test "a recipe that's longer in 8 pairs of 9 lasts longest" {
   table = [lasting(a, [20, 31, 63]), lasting(b, [53, 65, 82])]
@@ -17,7 +17,7 @@ test "a recipe that's longer in 8 pairs of 9 lasts longest" {
 }
 
 test "half a second more is a tie, and 7 pairs of 9 are too close to call" {
-  later = Series { recipe: b, outcomes: [:separated(31 * 60 + 30), timed(65), timed(82)] }
+  later = Series { recipe: b, results: [:separated(31 * 60 + 30), timed(65), timed(82)] }
   expect Verdict.of([lasting(a, [20, 31, 63]), later]) == :too_close([a, b])
 }
 
@@ -35,21 +35,21 @@ test "a close call names only the unbeaten recipes, after five rounds or four" {
 
 test "over 3:00 is longer than any time, and ties with itself" {
   table = [
-    Series { recipe: a, outcomes: [:out_of_time, :out_of_time, timed(170)] },
-    Series { recipe: b, outcomes: [:out_of_time, timed(100), timed(120)] },
+    Series { recipe: a, results: [:out_of_time, :out_of_time, timed(170)] },
+    Series { recipe: b, results: [:out_of_time, timed(100), timed(120)] },
   ]
 
   expect typicals(table) == [:out_of_time, timed(120)]
   expect Verdict.of(table) == :too_close([a, b])
 
-  endless = Series { recipe: a, outcomes: List.filled(3, :out_of_time) }
-  nearly = Series { recipe: b, outcomes: List.filled(3, :separated(10_799)) }
+  endless = Series { recipe: a, results: List.filled(3, :out_of_time) }
+  nearly = Series { recipe: b, results: List.filled(3, :separated(10_799)) }
   expect Verdict.of([endless, nearly]) == :lasts_longest(a)
 }
 
 test "an unblended jar ties with one that separates within a second" {
-  unblended = Series { recipe: a, outcomes: List.filled(3, :unblended) }
-  brief = Series { recipe: b, outcomes: List.filled(3, :separated(59)) }
+  unblended = Series { recipe: a, results: List.filled(3, :unblended) }
+  brief = Series { recipe: b, results: List.filled(3, :separated(59)) }
   expect Verdict.of([unblended, brief]) == :too_close([a, b])
 }
 

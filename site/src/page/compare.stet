@@ -1,7 +1,7 @@
 // The dialog in which a comparison is set up, below the results of the latest one.
 import icons { Icon }
 import widgets/dialog
-import ./scores { Scores }
+import ./results { Results }
 import ./session
 import ./wording
 import ../comparing/plan { Choice, Length, Plan }
@@ -22,7 +22,7 @@ pub view Compare(on.close) {
   }
 
   <dialog.Dialog class="compare" aria-label="Compare" on.close={on.close()}>
-    if session.report is some(report) { <Scores report={report} on.close={on.close()}/> }
+    if session.report is some(report) { <Results report={report} on.close={on.close()}/> }
     // The form has no submit button, since Enter in any of its fields would press that.
     <form>
       <h2>"Compare recipes"</h2>

@@ -1,7 +1,7 @@
 // How the page puts a jar's measurements, and a comparison, into words.
 import ../comparing/comparison { Report }
-import ../comparing/outcome { Outcome }
 import ../comparing/plan { Objection }
+import ../comparing/round_result { RoundResult }
 import ../comparing/verdict { Verdict }
 import ../jar { steps_per_second }
 import ../reading { Reading }
@@ -46,9 +46,9 @@ pub fn amounts(recipe: Recipe) -> Text {
   "{recipe.oil}\u{a0}oil, {recipe.vinegar}\u{a0}vinegar, {recipe.mustard}\u{a0}mustard"
 }
 
-pub fn result_of(outcome: Outcome) -> Text {
-  time = minutes_and_seconds(outcome.seconds() * steps_per_second)
-  if outcome == :out_of_time { "over {time}" } else { time }
+pub fn result_of(round_result: RoundResult) -> Text {
+  time = minutes_and_seconds(round_result.seconds() * steps_per_second)
+  if round_result == :out_of_time { "over {time}" } else { time }
 }
 
 pub fn refusal(objection: Objection) -> Text {

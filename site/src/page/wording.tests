@@ -44,7 +44,7 @@ fn bracketed(phrase: Phrase) -> Text {
 fn announced(round: Int?, seconds: [Int]) -> Text {
   table = List.filled_by(seconds.size, mustard => Series {
     recipe: Recipe { oil: 6, vinegar: 2, mustard },
-    outcomes: List.filled(3, :separated(60 * seconds[mustard])),
+    results: List.filled(3, :separated(60 * seconds[mustard])),
   })
 
   phrases = standing(Report { round, rounds: 5, taking_part: [], table })

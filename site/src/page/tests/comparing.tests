@@ -71,7 +71,7 @@ test "on a phone, an open table fills with five rounds of four recipes, and hold
   expect tab.bounding_box("Stop").y < 200
 
   tab.click("Compare")
-  expect tab.texts(css(".scores td")).count(cell => cell == "–") == 24
+  expect tab.texts(css(".results td")).count(cell => cell == "–") == 24
   var rounds = List<List<Text>>()
   for round in 1..=5 {
     rounds.push(wait_for_times(tab, all_jars))
@@ -79,7 +79,7 @@ test "on a phone, an open table fills with five rounds of four recipes, and hold
   }
 
   // The table and the dots have the times that the cards showed.
-  cells = tab.texts(css(".scores tbody :is(td, th)")).chunks(7).list()
+  cells = tab.texts(css(".results tbody :is(td, th)")).chunks(7).list()
   (dots, track) = (tab.bounding_boxes(css(".dot")), tab.bounding_boxes(css(".track"))[0])
   expect tab.texts(css(".tick")) == ["0:00", "0:10", "0:20", "0:30"]
   for row, oil in oils {
@@ -92,8 +92,8 @@ test "on a phone, an open table fills with five rounds of four recipes, and hold
     }
   }
 
-  expect tab.has_text(css(".scores"), "five sixths") and refusal(tab) == ""
-  expect_on_phone(tab, css(".scores tbody :is(td, th)"), 28)
+  expect tab.has_text(css(".results"), "five sixths") and refusal(tab) == ""
+  expect_on_phone(tab, css(".results tbody :is(td, th)"), 28)
   expect_on_phone(tab, css(".choice button, .amount > span, form footer button"), 42)
   expect [".compare", ".figures"].all(box => not tab.overflows_horizontally(css(box)))
 
@@ -108,6 +108,6 @@ test "on a phone, an open table fills with five rounds of four recipes, and hold
   tab.click("Empty jar 1")
   wait(50ms)
   tab.click("Compare")
-  expect tab.texts(css(".scores tbody :is(td, th)")).chunks(7).list() == cells
-  expect tab.texts(css(".scores h2")) == [verdict]
+  expect tab.texts(css(".results tbody :is(td, th)")).chunks(7).list() == cells
+  expect tab.texts(css(".results h2")) == [verdict]
 }

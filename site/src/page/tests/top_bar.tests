@@ -50,7 +50,7 @@ fn expect_verdict_put_away(tab: BrowserTab, press: fn()) {
   expect tab.texts(css(".jar, .notebook")) == kept
 
   click_each(tab, ["Close", "Compare"])
-  expect tab.texts(css(".scores h2")) == [verdict] and tab.count(css(".scores tbody tr")) == 4
+  expect tab.texts(css(".results h2")) == [verdict] and tab.count(css(".results tbody tr")) == 4
   click_each(tab, ["Start"])
   expect standing(tab) == "Round 1 of 3" and tab.texts(css(".standing button")) == ["Stop"]
   click_each(tab, ["Stop"])
@@ -88,7 +88,7 @@ test "the longest verdict is unbroken on a phone, and the top bar hides no dress
   expect_recipes_apart(tab, ".standing")
   expect not tab.overflows_horizontally(css("html"))
   tab.tap("Compare")
-  expect_recipes_apart(tab, ".scores h2")
+  expect_recipes_apart(tab, ".results h2")
   expect not tab.overflows_horizontally(css(".compare"))
   tab.tap("Close the results")
   expect_dressings_in_view(tab)

@@ -7,10 +7,10 @@ pub const time_limit = 180
 pub type TimeInLimit = Int where 0 <= it < time_limit * steps_per_second
 
 // Only `separated` is a final time, which is in steps.
-pub type Outcome = unblended | separated(TimeInLimit) | out_of_time
+pub type RoundResult = unblended | separated(TimeInLimit) | out_of_time
 
 // The whole seconds that are shown, which are all that results are compared by.
-pub fn Outcome.seconds(self) -> Int {
+pub fn RoundResult.seconds(self) -> Int {
   claim if self is :separated(steps) { 60 * result <= steps < 60 * (result + 1) }
   claim if self == :unblended { result == 0 }
 

@@ -1,5 +1,5 @@
-.scores { display: grid; gap: 0.75rem; margin-bottom: 1rem; padding-bottom: 1rem; border-bottom: 1px solid var(--border); }
-.scores > * { min-width: 0; margin-block: 0; }
+.results { display: grid; gap: 0.75rem; margin-bottom: 1rem; padding-bottom: 1rem; border-bottom: 1px solid var(--border); }
+.results > * { min-width: 0; margin-block: 0; }
 header { display: flex; gap: 0.5rem; justify-content: space-between; align-items: center; }
 h2 { margin: 0; font-size: 1.05rem; color: var(--comparing); }
 header button { flex: none; }

@@ -24,7 +24,7 @@ Row is fields.Fields
 const round_fields: List<Text> = ["first", "second", "third", "fourth", "fifth"]
 
 fn Row.of(series: Series) -> Row {
-  shown = List.filled_by(5, round => series.outcomes.get(round).map(wording.result_of) else "–")
+  shown = List.filled_by(5, round => series.results.get(round).map(wording.result_of) else "–")
   Row {
     recipe: wording.amounts(series.recipe),
     first: shown[0],
@@ -36,7 +36,7 @@ fn Row.of(series: Series) -> Row {
   }
 }
 
-pub view Scores(report: Report, on.close) {
+pub view Results(report: Report, on.close) {
   live columns = [column("recipe", "Recipe", sortable: false, width: 190)]
     + List.filled_by(
       report.rounds,
@@ -46,7 +46,7 @@ pub view Scores(report: Report, on.close) {
   live table =
     data_table.table(report.table.map(Row.of), row => row.recipe, @columns, is_paged: false)
 
-  <section class="scores">
+  <section class="results">
     <header>
       <h2><Standing report={report}/></h2>
       <button class="ghost icon" aria-label="Close the results" on.click={on.close()}>
@@ -67,7 +67,7 @@ pub view Scores(report: Report, on.close) {
 
 // The seconds that the time line covers, which is whole half minutes.
 fn span_of(table: [Series]) -> Int {
-  longest = table.flat_map(series => series.outcomes.map(one => one.seconds())).max() else 0
+  longest = table.flat_map(series => series.results.map(one => one.seconds())).max() else 0
   30 * max(longest.ceil_div(30), 1)
 }
 
@@ -79,11 +79,11 @@ view TimeLine(table: [Series]) {
     for jar, series in table key jar {
       <span class="name">{wording.amounts(series.recipe)}</span>
       <span class="track">
-        for round, outcome in series.outcomes key round {
+        for round, round_result in series.results key round {
           <span
             class="dot"
-            class.over={outcome == :out_of_time}
-            style.left="{100 * F64(outcome.seconds()) / F64(span)}%"
+            class.over={round_result == :out_of_time}
+            style.left="{100 * F64(round_result.seconds()) / F64(span)}%"
             style.top="{14 + 18 * round}%"
           ></span>
         }
