@@ -114,13 +114,13 @@ pub fn Jar.start_whisking(edit self) {
 
 // A jar with room accepts exactly one spoonful, which is yet to be poured, and gives up its old
 // recipe's time. Any other jar is left just as it was.
-pub spec fn Jar.was_offered(self, ingredient: Ingredient, before: Jar) -> Bool {
+pub spec fn Jar.is_after_plus(self, ingredient: Ingredient, before: Jar) -> Bool {
   if not before.recipe.has_room_for(ingredient) { return identical(self, before) }
   @recipe.has_one_more(ingredient, before.recipe) and @mix == before.mix and @stopwatch == :unset
 }
 
 pub fn Jar.add_spoonful(edit self, ingredient: Ingredient) {
-  claim @was_offered(ingredient, old self)
+  claim @is_after_plus(ingredient, old self)
 
   richer = @recipe.with_more(ingredient) else return
   (@recipe, @stopwatch, @whisking) = (richer, :unset, Whisking {})
@@ -128,7 +128,7 @@ pub fn Jar.add_spoonful(edit self, ingredient: Ingredient) {
 
 // A jar that can spare it loses exactly one spoonful, and gives up its old recipe's time. Any other
 // jar is left just as it was.
-pub spec fn Jar.was_spooned(self, ingredient: Ingredient, before: Jar) -> Bool {
+pub spec fn Jar.is_after_minus(self, ingredient: Ingredient, before: Jar) -> Bool {
   if before.recipe.with_less(ingredient) is none { return identical(self, before) }
   (had, has, wanted) = (before.mix.amounts, @mix.amounts, @recipe.amounts())
 
@@ -146,7 +146,7 @@ pub spec fn Jar.was_spooned(self, ingredient: Ingredient, before: Jar) -> Bool {
 
 // What's still to be poured is called off first, and the rest of the spoonful leaves at once.
 pub fn Jar.take_spoonful(edit self, ingredient: Ingredient) {
-  claim @was_spooned(ingredient, old self)
+  claim @is_after_minus(ingredient, old self)
 
   // A minus never adds to its own ingredient, or costs the cook any of the others.
   claim every one: Ingredient {
@@ -253,7 +253,7 @@ pub fn Jar.step(edit self, hand: Vec2?) {
   claim identical(@whisk, (old @whisk).after_step(hand, @depth()))
 
   @age += 1
-  @beat(hand)
+  @move_whisk(hand)
   is_whisked = @is_whisked()
   @whisking = @whisking.after_step(hand is not none, @is_dipped(), @whisk.is_done(@depth()))
   @flow.step(@mix)
@@ -277,9 +277,9 @@ pub fn Jar.step(edit self, hand: Vec2?) {
 // Whether the whisk is in the dressing, even if it's still.
 pub fn Jar.is_dipped(self) -> Bool { @whisk.stir(@depth()) is not none }
 
-pub fn Jar.is_whisked(self) -> Bool { @whisk.is_beating(@depth()) }
+pub fn Jar.is_whisked(self) -> Bool { @whisk.is_whisking(@depth()) }
 
-fn Jar.beat(edit self, hand: Vec2?) {
+fn Jar.move_whisk(edit self, hand: Vec2?) {
   @whisk.step(hand, @depth())
   @agitation = saturate(@agitation - 1 / (3.0 * steps_per_second))
   stir = @whisk.stir(@depth()) else return

@@ -15,7 +15,7 @@ import ./whisk { Whisk }
 
 pub const jar_count = 4
 
-// If nothing has happened for this many steps, the whisks come back for another round.
+// If nothing has happened for this many steps, the whisks come back. That's the automatic round.
 const patience = 25 * steps_per_second
 
 pub type JarIndex = Int where 0 <= it < jar_count
@@ -149,11 +149,11 @@ export fn Kitchen.obey(edit self, order: Order) {
   }
 
   claim if order is :add(chosen, ingredient) and @is_free(chosen) {
-    @jars[chosen].was_offered(ingredient, old @jars[chosen])
+    @jars[chosen].is_after_plus(ingredient, old @jars[chosen])
   }
 
   claim if order is :take_out(chosen, ingredient) and @is_free(chosen) {
-    @jars[chosen].was_spooned(ingredient, old @jars[chosen])
+    @jars[chosen].is_after_minus(ingredient, old @jars[chosen])
   }
 
   claim if order is :empty(chosen) and @is_free(chosen) { @jars[chosen].is_bare() }
@@ -224,7 +224,7 @@ spec fn ended_trial(before: Jar, after: Jar) -> [Trial] {
 
 // `is_studied` says that the cook is using the magnifier or the notebook.
 export fn Kitchen.step(edit self, hand: Hand?, is_studied: Bool = false) {
-  spec begins_round = old @comparison is some(latest) and latest.is_round_due(is_studied)
+  spec begins_round = old @comparison is some(latest) and latest.is_next_round_due(is_studied)
 
   // The jars take one step, from where they were or else from a round's fresh batches. No hand
   // reaches a jar that's taking part, and studying or a comparison holds off the automatic round.
@@ -268,7 +268,7 @@ export fn Kitchen.step(edit self, hand: Hand?, is_studied: Bool = false) {
     @comparison?.stage is some(:waiting(next)) and next == if is_studied { 0 } else { steps + 1 }
   }
 
-  if edit @comparison is some(latest) and latest.begin_round_if_due(is_studied) {
+  if edit @comparison is some(latest) and latest.begin_next_round_if_due(is_studied) {
     begin_round(edit @jars, latest, @age)
   }
 
@@ -280,7 +280,7 @@ export fn Kitchen.step(edit self, hand: Hand?, is_studied: Bool = false) {
 // `is_held_off` keeps the automatic round away.
 fn Kitchen.step_jars(edit self, hand: Hand?, is_held_off: Bool) {
   proved require is_held_off or not @is_comparing()
-  spec is_round_due = not is_held_off and old @idle_steps >= 25 * 60
+  spec is_automatic_round_due = not is_held_off and old @idle_steps >= 25 * 60
 
   // No routine begins while the automatic round is held off, and the wait then starts afresh.
   claim if is_held_off {
@@ -339,7 +339,7 @@ fn Kitchen.step_jars(edit self, hand: Hand?, is_held_off: Bool) {
   claim every index, before in old @jars {
     jar = @jars[index]
     called = before.whisking.after_call(before.has_its_recipe())
-    start = if is_round_due { called } else { before.whisking }
+    start = if is_automatic_round_due { called } else { before.whisking }
     is_held = hand is some(held) and held.jar == index
     jar.whisking == start.after_step(is_held, jar.is_dipped(), jar.whisk.is_done(jar.depth()))
   }
@@ -369,7 +369,7 @@ fn Kitchen.step_jars(edit self, hand: Hand?, is_held_off: Bool) {
   // A whisk feels only the hand that's in its own jar, and the depth there. So whisks that start
   // alike in equally full jars make the same strokes, unless the cook takes hold of one.
   claim every index, jar in @jars {
-    start = if is_round_due { Whisk.for_routine() } else { old @jars[index].whisk }
+    start = if is_automatic_round_due { Whisk.for_routine() } else { old @jars[index].whisk }
     grip: Vec2? = if hand is some(held) and held.jar == index { held.at } else { none }
     identical(jar.whisk, start.after_step(grip, jar.depth()))
   }

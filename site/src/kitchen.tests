@@ -87,7 +87,7 @@ test "a routine that ends before the pouring gives no time, and the automatic ro
     == [Entry { recipe, kind: :standard, tries: 1, latest: 639, longest: 639 }]
 }
 
-test "studying holds off a round that's due, and the next is Standard and 25 seconds later" {
+test "studying holds off an automatic round, and the next is Standard and 25 seconds later" {
   set_time_limit(5m)
   var kitchen = kitchen_of(Recipe { oil: 1, vinegar: 1, mustard: 0 })
   kitchen.idle_steps = patience

@@ -70,7 +70,7 @@ fn inside_jar(at: Vec2) -> Vec2 {
   at.max(vec2(side, reach.y)).min(vec2(grid.columns - side, grid.rows + reach.y + 4))
 }
 
-// How hard it's being beaten, from 0 to 1.
+// How hard it's working, from 0 to 1.
 fn Whisk.effort(self) -> F32 { saturate(@velocity.length() / 3) }
 
 // What it does to a liquid of this depth, if it's in it. It twists the liquid first one way and
@@ -90,6 +90,6 @@ pub fn Whisk.is_done(self, depth: F32) -> Bool { @routine_left == 0 and @stir(de
 
 // Whether it's at work in a liquid of this depth. A hand may hold it still there, or creep, but a
 // routine's whisk is at work even as it slows for a turn.
-pub fn Whisk.is_beating(self, depth: F32) -> Bool {
+pub fn Whisk.is_whisking(self, depth: F32) -> Bool {
   @stir(depth) is some(stir) and (not @is_held or stir.velocity.length() > 0.1)
 }

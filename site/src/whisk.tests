@@ -16,11 +16,11 @@ test "a whisk that's held clear of a dressing never stirs it, however full the j
 }
 
 test "a held whisk only counts as whisking above the speed that README.md gives" {
-  (cells_a_second, is_beating) = each((F32(8.1), false), (F32(8.3), true))
+  (cells_a_second, is_whisking) = each((F32(8.1), false), (F32(8.3), true))
   var whisk = Whisk()
   for step in 0..120 {
     whisk.step(vec2(20 + cells_a_second * F32(step) / 60, 48), 96)
   }
 
-  expect whisk.stir(96) is not none and whisk.is_beating(96) == is_beating
+  expect whisk.stir(96) is not none and whisk.is_whisking(96) == is_whisking
 }

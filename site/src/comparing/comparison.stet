@@ -64,13 +64,13 @@ pub fn Comparison.recipe_in(self, jar: JarIndex) -> Recipe? {
   if @stage == :ended { none } else { @lanes[jar]?.series.recipe }
 }
 
-pub spec fn Comparison.is_round_due(self, is_studied: Bool) -> Bool {
+pub spec fn Comparison.is_next_round_due(self, is_studied: Bool) -> Bool {
   not is_studied and @stage is :waiting(steps) and steps >= 3 * 60
 }
 
 // Says whether the next round begins in this step.
-pub fn Comparison.begin_round_if_due(edit self, is_studied: Bool) -> Bool {
-  claim result == (old self).is_round_due(is_studied)
+pub fn Comparison.begin_next_round_if_due(edit self, is_studied: Bool) -> Bool {
+  claim result == (old self).is_next_round_due(is_studied)
   claim @stage == if result { :racing } else { old @stage }
   claim @lanes == old @lanes and @finished == old @finished and @rounds == old @rounds
 

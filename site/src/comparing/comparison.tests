@@ -30,7 +30,7 @@ fn results(comparison: Comparison) -> List<List<RoundResult>> {
 fn wait_for_round(edit comparison: Comparison, studied: Int = 0) -> Int {
   for step in 0..9999 {
     is_studied = 100 <= step < 100 + studied
-    if comparison.begin_round_if_due(is_studied) { return step }
+    if comparison.begin_next_round_if_due(is_studied) { return step }
     comparison.step(List.filled(jar_count, resting(:stopped(1))), is_studied)
   }
 

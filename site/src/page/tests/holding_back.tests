@@ -8,7 +8,7 @@ import ./visitor {
 with test_tabs
 
 // A whisk soon tears the oil, but the old time stands for over a second, until it has blended.
-fn expect_round_in_25_seconds(tab: BrowserTab, time: Str) {
+fn expect_automatic_round_in_25_seconds(tab: BrowserTab, time: Str) {
   wait(24s)
   expect droplet_count(tab, 1) < 5 and clock(tab, 1) == time
   wait(2s)
@@ -17,7 +17,7 @@ fn expect_round_in_25_seconds(tab: BrowserTab, time: Str) {
   expect clock(tab, 1) == "0:00"
 }
 
-fn expect_round_held_off(start: Str, stop: Str) {
+fn expect_automatic_round_held_off(start: Str, stop: Str) {
   tab = open_kitchen(kept: [1])
   time = wait_for_time(tab, 1)
   wait(10s)
@@ -29,7 +29,7 @@ fn expect_round_held_off(start: Str, stop: Str) {
   }
 
   tab.click(stop)
-  expect_round_in_25_seconds(tab, time)
+  expect_automatic_round_in_25_seconds(tab, time)
 }
 
 test "nothing happens during a pause" {
@@ -55,14 +55,14 @@ test "the kitchen stands still in a hidden tab, and doesn't catch up afterward" 
   expect clock(tab, 4) == "0:02"
 }
 
-test "no round starts while the magnifier is on, or for 25 seconds after" {
+test "no automatic round starts while the magnifier is on, or for 25 seconds after" {
   set_time_limit(40m)
-  expect_round_held_off("Magnify", "Magnify")
+  expect_automatic_round_held_off("Magnify", "Magnify")
 }
 
-test "no round starts while the notebook is open, or for 25 seconds after" {
+test "no automatic round starts while the notebook is open, or for 25 seconds after" {
   set_time_limit(40m)
-  expect_round_held_off("Notebook", "Close")
+  expect_automatic_round_held_off("Notebook", "Close")
 }
 
 test "a look during a pause starts the 25 seconds afresh too" {
@@ -75,10 +75,10 @@ test "a look during a pause starts the 25 seconds afresh too" {
   tab.click("Pause")
   for button in buttons { tab.click(button) }
   tab.click("Pause")
-  expect_round_in_25_seconds(tab, time)
+  expect_automatic_round_in_25_seconds(tab, time)
 }
 
-test "the magnifier, the notebook and a pause hold back the next round" {
+test "the magnifier, the notebook and a pause hold back a comparison's next round" {
   set_time_limit(40m)
   tab = open_kitchen(kept: [])
   start_comparison(tab, [(4, 1, 0), (5, 1, 0)])
