@@ -1,14 +1,15 @@
 // What the kitchen's tests share: setting a kitchen up, letting it run, and looking at its jars.
 // Jars are counted from 0 here, as the kitchen counts them.
 import shading { vec2 }
-import ./jar { steps_per_second }
-import ./kitchen { Hand, JarIndex, Kitchen, jar_count }
+import ./kitchen { Hand, Kitchen }
 import ./notebook { Entry }
 import ./page/wording
 import ./reading { Reading }
 import ./recipe { Ingredient, Recipe }
 import ./rules/dressing { vinegar }
 import ./rules/grid
+import ./rules/lineup { JarIndex, jar_count }
+import ./rules/pace { steps_per_second }
 import ./snapshot { Cell }
 
 // ## Setting up

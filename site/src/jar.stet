@@ -13,12 +13,12 @@ import ./recipe { Ingredient, Recipe }
 import ./rules/census { Census }
 import ./rules/dressing { Dressing, first_droplet, vinegar }
 import ./rules/grid
+import ./rules/pace { steps_per_second }
 import ./rules/separation
 import ./rules/stopwatch { Stopwatch }
 import ./rules/whisking { Kind, Whisking }
 import ./whisk { Whisk }
 
-pub const steps_per_second = 60
 const steps_per_census = 6
 
 // Multiples of this fall evenly between whole numbers, however many there are.

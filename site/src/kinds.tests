@@ -3,10 +3,11 @@ import shading { vec2 }
 import ./cook {
   card, in_dressing, in_neck, is_stopped, kitchen_with, opening_race, rows_of, run, run_until,
 }
-import ./jar { steps_per_second }
-import ./kitchen { Hand, JarIndex, Kitchen, kitchen_with_row }
+import ./kitchen { Hand, Kitchen, kitchen_with_row }
 import ./notebook { Entry }
 import ./recipe { Recipe }
+import ./rules/lineup { JarIndex }
+import ./rules/pace { steps_per_second }
 import ./rules/whisking { Kind }
 
 fn clock(kitchen: Kitchen, jar: JarIndex) -> Int? { card(kitchen, jar).stopwatch.time() }

@@ -4,21 +4,19 @@ import shading { Vec2 }
 import ./comparing/comparison { Comparison, Report }
 import ./comparing/lane { Glance }
 import ./comparing/plan { Plan }
-import ./jar { Jar, steps_per_second }
+import ./jar { Jar }
 import ./notebook { Entry, Notebook, Trial }
 import ./reading { Reading }
 import ./recipe { Ingredient, Recipe }
 import ./rules/grid
+import ./rules/lineup { JarIndex, jar_count }
+import ./rules/pace { steps_per_second }
 import ./rules/whisking { Whisking }
 import ./snapshot { Cell, Snapshot }
 import ./whisk { Whisk }
 
-pub const jar_count = 4
-
 // If nothing has happened for this many steps, the whisks come back. That's the automatic round.
 const patience = 25 * steps_per_second
-
-pub type JarIndex = Int where 0 <= it < jar_count
 
 // Where the cook's hand is, in the cells of one jar.
 pub data Hand { jar: JarIndex, at: Vec2 }

@@ -4,11 +4,11 @@ import ./cook {
   add_spoonfuls, card, card_says, cells_in, counted_in, is_stopped, kitchen_with, opening_race, run,
   run_until,
 }
-import ./jar { steps_per_second }
 import ./kitchen { Hand, Kitchen }
 import ./page/wording
 import ./recipe { Ingredient, Recipe, Spoons }
 import ./rules/grid
+import ./rules/pace { steps_per_second }
 import ./rules/whisking { Kind }
 import ./snapshot { Cell }
 

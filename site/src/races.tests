@@ -1,8 +1,9 @@
 // How recipes compare. Single runs vary, so most of these take the average of several.
 import ./cook { card_says, run }
-import ./jar { Jar, steps_per_second }
+import ./jar { Jar }
 import ./kitchen { Kitchen }
 import ./recipe { Recipe, Spoons }
+import ./rules/pace { steps_per_second }
 
 const runs = 3
 

@@ -7,11 +7,12 @@ import ./comparing/verdict { Verdict }
 import ./cook {
   card, cells_in, counted_in, is_stopped, kitchen_with, opening_race, rows_of, run, run_until,
 }
-import ./jar { steps_per_second }
-import ./kitchen { Hand, JarIndex, Kitchen, jar_count }
+import ./kitchen { Hand, Kitchen }
 import ./notebook { Entry }
 import ./page/wording
 import ./recipe { Ingredient, Recipe }
+import ./rules/lineup { JarIndex, jar_count }
+import ./rules/pace { steps_per_second }
 import ./rules/whisking { Kind }
 import ./snapshot { Cell }
 

@@ -2,6 +2,7 @@
 import shading { Vec2, cos, saturate, sin, vec2 }
 import ./motion/current { Stir }
 import ./rules/grid
+import ./rules/pace { steps_per_second }
 
 // Where it waits, out of sight.
 const hook = vec2(grid.columns / 2, 400)
@@ -31,7 +32,7 @@ pub fn Whisk.new() -> Whisk { Whisk {} }
 pub fn Whisk.for_routine() -> Whisk { Whisk { routine_left: routine_length } }
 
 fn routine_at(step: Int, depth: F32) -> Vec2 {
-  time = F32(step) / 60
+  time = F32(step) / steps_per_second
   vec2(44 + 30 * sin(time * 7), depth * (0.48 - 0.28 * sin(time * 2.3)) + 14 * cos(time * 7))
 }
 

@@ -2,9 +2,9 @@
 import ./lane { Glance, Lane }
 import ./plan { Plan }
 import ./verdict { Series }
-import ../jar { steps_per_second }
-import ../kitchen { JarIndex, jar_count }
 import ../recipe { Recipe }
+import ../rules/lineup { JarIndex, jar_count }
+import ../rules/pace { steps_per_second }
 
 // The steps from the end of one round to the start of the next.
 const interval = 3 * steps_per_second

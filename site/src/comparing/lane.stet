@@ -1,8 +1,9 @@
 // One recipe's part in a comparison, and how it gets its result in a round.
 import ./round_result { RoundResult, time_limit }
 import ./verdict { Series }
-import ../jar { Jar, steps_per_second }
+import ../jar { Jar }
 import ../recipe { Recipe }
+import ../rules/pace { steps_per_second }
 import ../rules/stopwatch { Stopwatch, grace }
 import ../rules/whisking { Kind }
 

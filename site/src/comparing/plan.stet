@@ -1,6 +1,6 @@
 // What the cook has chosen to compare.
-import ../kitchen { JarIndex, jar_count }
 import ../recipe { Recipe }
+import ../rules/lineup { JarIndex, jar_count }
 
 pub table Length | rounds: Int {
   short          | 3

@@ -1,5 +1,5 @@
 // One recipe's result in one round of a comparison.
-import ../jar { steps_per_second }
+import ../rules/pace { steps_per_second }
 
 // A round waits this many seconds for a dressing to separate.
 pub const time_limit = 180

@@ -1,9 +1,10 @@
 // The card below a jar, with its measurements, its recipe and its buttons.
 import icons { Icon }
 import ./wording
-import ../kitchen { JarIndex, Order }
+import ../kitchen { Order }
 import ../reading { Reading }
 import ../recipe { Ingredient, Recipe }
+import ../rules/lineup { JarIndex }
 import ../rules/separation { is_pool, pooled_percent }
 
 pub view Card(jar: JarIndex, reading: Reading, is_taking_part: Bool, on.order: Order) {

@@ -5,8 +5,8 @@ import ./results { Results }
 import ./session
 import ./wording
 import ../comparing/plan { Choice, Length, Plan }
-import ../kitchen { JarIndex }
 import ../recipe { Ingredient }
+import ../rules/lineup { JarIndex }
 
 pub view Compare(on.close) {
   var plan = Plan { choices: session.readings.map(reading => Choice { recipe: reading.recipe }) }

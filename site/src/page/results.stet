@@ -6,7 +6,7 @@ import ./standing { Standing }
 import ./wording { minutes_and_seconds }
 import ../comparing/comparison { Report }
 import ../comparing/verdict { Series }
-import ../jar { steps_per_second }
+import ../rules/pace { steps_per_second }
 
 // A round that hasn't been finished has a dash.
 data Row {

@@ -4,13 +4,14 @@ import gpu
 import graphics
 import shading { Vec2, saturate, vec2 }
 import ../comparing/comparison { Report }
-import ../jar { steps_per_second }
-import ../kitchen { JarIndex, Kitchen, Order }
+import ../kitchen { Kitchen, Order }
 import ../notebook { Entry }
 import ../picture/glass
 import ../picture/scene
 import ../picture/stage { Stage, nearest_jar }
 import ../reading { Reading }
+import ../rules/lineup { JarIndex }
+import ../rules/pace { steps_per_second }
 
 // Figures that changed on every frame would be hard to read.
 const steps_per_reading = 10

@@ -3,9 +3,9 @@ import ../comparing/comparison { Report }
 import ../comparing/plan { Objection }
 import ../comparing/round_result { RoundResult }
 import ../comparing/verdict { Verdict }
-import ../jar { steps_per_second }
 import ../reading { Reading }
 import ../recipe { Recipe }
+import ../rules/pace { steps_per_second }
 import ../rules/separation
 
 pub fn minutes_and_seconds(steps: Int) -> Text {

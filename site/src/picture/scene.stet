@@ -12,8 +12,9 @@ import ./sheet { Sheet }
 import ./stage { Stage }
 import ./trickle { Trickle }
 import ./wires { Pose }
-import ../jar { steps_per_second }
-import ../kitchen { Hand, Kitchen, jar_count }
+import ../kitchen { Hand, Kitchen }
+import ../rules/lineup { jar_count }
+import ../rules/pace { steps_per_second }
 import ../snapshot { Snapshot }
 
 // The shaders' time starts again each hour, before it outgrows an F32's precision.

@@ -3,9 +3,9 @@
 import graphics { Frame, Texture }
 import shading { Rgba, Vec2, floor, mix, rgba, saturate, smoothstep, transparent, vec2 }
 import ./sheet { Sheet, sheet_height, sheet_width }
-import ../kitchen { jar_count }
 import ../rules/dressing { full_coat }
 import ../rules/grid
+import ../rules/lineup { jar_count }
 
 // The outlines have this many pixels across each cell.
 const fineness = 3

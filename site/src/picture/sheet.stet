@@ -1,7 +1,7 @@
 // The cells of all the jars, as the GPU is given them.
 import gpu
-import ../kitchen { jar_count }
 import ../rules/grid
+import ../rules/lineup { jar_count }
 import ../snapshot { Cell }
 
 // The jars' grids are stacked into one sheet, with their margins between them.

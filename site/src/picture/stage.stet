@@ -1,7 +1,8 @@
 // Where the jars stand in the picture. Its unit is one cell, and y runs up from the jars' floors.
 import shading { Camera2d, Vec2, vec2 }
-import ../kitchen { Hand, JarIndex, jar_count }
+import ../kitchen { Hand }
 import ../rules/grid
+import ../rules/lineup { JarIndex, jar_count }
 
 // style.css keeps the top bar off the dressings by these and `counter_front`.
 const least_height = 205.0

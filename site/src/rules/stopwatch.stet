@@ -1,5 +1,5 @@
 // Times a dressing, in steps, from the end of its whisking until it has separated.
-import ../jar { steps_per_second }
+import ./pace { steps_per_second }
 
 // The current goes on tearing the oil after a whisk has left, so it's given this many steps.
 pub const grace = 3 * steps_per_second
