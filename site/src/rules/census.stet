@@ -7,8 +7,6 @@ import ./separation
 // those of them that are on its border, and the grains that coat those.
 pub type Census { pub readonly sizes: List<u16>, borders: List<u16>, coatings: List<u16> }
 
-pub fn Census.new() -> Census { Census { sizes: [], borders: [], coatings: [] } }
-
 pub spec fn Census.oil(self) -> Int { @sizes.sum(size => Int(size)) }
 
 // The sizes cover all the oil, and each is the number of cells that carry that droplet's number.
