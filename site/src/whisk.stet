@@ -13,6 +13,14 @@ const reach = vec2(13, 18)
 // It can go faster than this once it's clear of the jar.
 const top_speed = 9.0
 
+// It works its hardest at this speed or above, and then drives the liquid at `strongest_current`.
+const hard_speed = 3.0
+const strongest_current = 2.2
+
+// A held whisk has to drive the liquid faster than this to count as whisking. That takes a speed of
+// 0.1 / 2.2 * 3 cells a step, which is README.md's 8.2 cells a second.
+const weakest_current = 0.1
+
 // The routine lasts this many steps.
 pub const routine_length = 380
 
@@ -72,7 +80,7 @@ fn inside_jar(at: Vec2) -> Vec2 {
 }
 
 // How hard it's working, from 0 to 1.
-fn Whisk.effort(self) -> F32 { saturate(@velocity.length() / 3) }
+fn Whisk.effort(self) -> F32 { saturate(@velocity.length() / hard_speed) }
 
 // What it does to a liquid of this depth, if it's in it. It twists the liquid first one way and
 // then the other, which folds the layers together.
@@ -81,7 +89,7 @@ pub fn Whisk.stir(self, depth: F32) -> Stir? {
   Stir {
     at: @at,
     radius: 16,
-    velocity: @velocity.normalize_or_zero() * (2.2 * @effort()),
+    velocity: @velocity.normalize_or_zero() * (strongest_current * @effort()),
     spin: 0.25 * @effort() * sin(@twirl / 6),
   }
 }
@@ -92,5 +100,5 @@ pub fn Whisk.is_done(self, depth: F32) -> Bool { @routine_left == 0 and @stir(de
 // Whether it's at work in a liquid of this depth. A hand may hold it still there, or creep, but a
 // routine's whisk is at work even as it slows for a turn.
 pub fn Whisk.is_whisking(self, depth: F32) -> Bool {
-  @stir(depth) is some(stir) and (not @is_held or stir.velocity.length() > 0.1)
+  @stir(depth) is some(stir) and (not @is_held or stir.velocity.length() > weakest_current)
 }
