@@ -254,6 +254,9 @@ pub fn Jar.step(edit self, hand: Vec2?) {
 
   @age += 1
   @move_whisk(hand)
+
+  // Nothing below changes this answer. It's taken here so that the prover needn't follow the whisk
+  // through all that motion, to show that a routine's whisk holds the clock at zero.
   is_whisked = @is_whisked()
   @whisking = @whisking.after_step(hand is not none, @is_dipped(), @whisk.is_done(@depth()))
   @flow.step(@mix)
@@ -269,8 +272,9 @@ pub fn Jar.step(edit self, hand: Vec2?) {
   }
 
   if @recipe.oil > 0 and @recipe.vinegar > 0 {
-    if @stopwatch is :running(_) { @final_kind = @whisking.last }
+    was_running = @stopwatch is :running(_)
     @stopwatch = @stopwatch.after_step(is_whisked, @census.is_separated())
+    if was_running and @stopwatch is :stopped(_) { @final_kind = @whisking.last }
   }
 }
 
