@@ -1,5 +1,8 @@
 // The jars that stand side by side. The page runs this module as Wasm, which is several times
 // faster here than JavaScript.
+//
+// Most of this file is claims, which come before each function's code. Each states one of
+// README.md's rules, unless it's marked as only for a proof.
 import shading { Vec2 }
 import ./comparing/comparison { Comparison, Report }
 import ./comparing/lane { Glance }
@@ -39,6 +42,7 @@ pub unique type Kitchen {
   age: Int = 0,
   idle_steps: Int = 0,
 }
+  // There are always four jars.
   claim @jars.size == jar_count
   // A census misses only the oil that has landed since it was taken, which is at most 90 cells.
   claim every jar in @jars { jar.unmeasured_oil() <= 18 * jar.census_age() }
@@ -53,6 +57,7 @@ pub unique type Kitchen {
 
 // At first the recipes differ only in their mustard.
 export fn Kitchen.new() -> Kitchen {
+  // The notebook starts empty.
   claim result.notebook.trials == []
 
   var jars = List<Jar>()
@@ -62,6 +67,8 @@ export fn Kitchen.new() -> Kitchen {
 
   Kitchen { jars }
 }
+
+// ## Jars that are being compared
 
 fn Kitchen.is_comparing(self) -> Bool { @comparison is some(latest) and latest.stage != :ended }
 
@@ -87,6 +94,8 @@ spec fn is_fresh_batch(jar: Jar, recipe: Recipe) -> Bool {
 // Each batch's dice come from the kitchen's age, so that no round replays another.
 fn begin_round(edit jars: List<Jar>, comparison: Comparison, age: Int) {
   require jars.size == jar_count
+
+  // These are only for the proofs of `obey` and `step`, which state the rule.
   claim jars.size == jar_count
   claim every index, jar in jars {
     match comparison.recipe_in(index) {
@@ -211,19 +220,14 @@ export fn Kitchen.obey(edit self, order: Order) {
   }
 }
 
-// The time that a jar's clock has just stopped at, if it has.
-spec fn ended_trial(before: Jar, after: Jar) -> [Trial] {
-  if after.stopwatch.final_time() is some(time) and before.stopwatch.final_time() != time {
-    [Trial { recipe: before.recipe, kind: after.final_kind, time }]
-  } else {
-    []
-  }
-}
+// ## Steps
 
 // `is_studied` says that the cook is using the magnifier or the notebook.
 export fn Kitchen.step(edit self, hand: Hand?, is_studied: Bool = false) {
   spec begins_round = old @comparison is some(latest) and latest.is_next_round_due(is_studied)
 
+  // These three claims carry the rules of `step_jars` over to a whole step.
+  //
   // The jars take one step, from where they were or else from a round's fresh batches. No hand
   // reaches a jar that's taking part, and studying or a comparison holds off the automatic round.
   claim Kitchen.step_jars.calls.size == 1
@@ -243,6 +247,7 @@ export fn Kitchen.step(edit self, hand: Hand?, is_studied: Bool = false) {
       }
   }
 
+  // Nothing changes the jars or the notebook after that.
   claim every Kitchen.step_jars(end) returned _ {
     identical(@jars, end.jars)
       and @notebook.trials == end.notebook.trials
@@ -275,21 +280,31 @@ export fn Kitchen.step(edit self, hand: Hand?, is_studied: Bool = false) {
   if edit @comparison is some(latest) { latest.step(@jars.map(Glance.of), is_studied) }
 }
 
+// Where the cook is holding one jar's whisk, if they are.
+spec fn grip_in(hand: Hand?, index: Int) -> Vec2? {
+  if hand is some(held) and held.jar == index { held.at } else { none }
+}
+
+spec fn is_held(hand: Hand?, index: Int) -> Bool { grip_in(hand, index) is not none }
+
+// The time that a jar's clock has just stopped at, if it has.
+spec fn ended_trial(before: Jar, after: Jar) -> [Trial] {
+  if after.stopwatch.final_time() is some(time) and before.stopwatch.final_time() != time {
+    [Trial { recipe: before.recipe, kind: after.final_kind, time }]
+  } else {
+    []
+  }
+}
+
 // `is_held_off` keeps the automatic round away.
 fn Kitchen.step_jars(edit self, hand: Hand?, is_held_off: Bool) {
   proved require is_held_off or not @is_comparing()
   spec is_automatic_round_due = not is_held_off and old @idle_steps >= 25 * 60
 
-  // No routine begins while the automatic round is held off, and the wait then starts afresh.
-  claim if is_held_off {
-    every index, jar in @jars {
-      jar.whisk.routine_left <= old @jars[index].whisk.routine_left
-    }
-  }
+  // ### Amounts
 
-  claim @idle_steps <= if is_held_off { 0 } else { max(old @idle_steps + 1, 0) }
-
-  claim @comparison == old @comparison
+  // No recipe changes.
+  claim every index, before in old @jars { @jars[index].recipe == before.recipe }
 
   // Once a jar has its recipe, it keeps exactly that, wherever the hand goes.
   claim every index, before in old @jars {
@@ -298,17 +313,30 @@ fn Kitchen.step_jars(edit self, hand: Hand?, is_held_off: Bool) {
     }
   }
 
-  claim every index, before in old @jars { @jars[index].recipe == before.recipe }
+  // ### Whisks
 
-  claim every index, before in old @jars {
-    @jars[index].was_timed_from(if before.has_its_recipe() { before.stopwatch } else { :unset })
+  // A whisk feels only the hand that's in its own jar, and the depth there. So whisks that start
+  // alike in equally full jars make the same strokes, unless the cook takes hold of one.
+  claim every index, jar in @jars {
+    start = if is_automatic_round_due { Whisk.for_routine() } else { old @jars[index].whisk }
+    identical(jar.whisk, start.after_step(grip_in(hand, index), jar.depth()))
   }
 
-  // A final time stays until the jar is whisked again.
-  claim every index, before in old @jars {
-    if before.stopwatch is :stopped(_) and not @jars[index].is_whisked() {
-      @jars[index].stopwatch == before.stopwatch
+  // No routine begins while the automatic round is held off.
+  claim if is_held_off {
+    every index, jar in @jars {
+      jar.whisk.routine_left <= old @jars[index].whisk.routine_left
     }
+  }
+
+  // Its wait then starts afresh, and never gains more than a step at a time.
+  claim @idle_steps <= if is_held_off { 0 } else { max(old @idle_steps + 1, 0) }
+
+  // ### Clocks and the notebook
+
+  // Each clock follows its own jar, and is cleared while any of the recipe is still to be poured.
+  claim every index, before in old @jars {
+    @jars[index].was_timed_from(if before.has_its_recipe() { before.stopwatch } else { :unset })
   }
 
   // A clock is only stopped by a census that's just been taken, of all the recipe's oil.
@@ -321,41 +349,19 @@ fn Kitchen.step_jars(edit self, hand: Hand?, is_held_off: Bool) {
     }
   }
 
+  // A final time stays until the jar is whisked again.
+  claim every index, before in old @jars {
+    if before.stopwatch is :stopped(_) and not @jars[index].is_whisked() {
+      @jars[index].stopwatch == before.stopwatch
+    }
+  }
+
   // While a whisk that nobody holds is in a dressing, as a routine's is, the clock neither runs on
   // nor stops, and there's nothing to write down.
   claim every index, jar in @jars {
-    if jar.is_dipped() and not (hand is some(held) and held.jar == index) {
+    if jar.is_dipped() and not is_held(hand, index) {
       jar.stopwatch is :unset | :stirred(_, 0) | :running(0)
         and ended_trial(old @jars[index], jar) == []
-    }
-  }
-
-  claim every index, before in old @jars { @jars[index].has_kind_from(before) }
-
-  // A jar's whisking goes by its own whisk and the hand that's in it. The automatic round counts as
-  // any other call of the routine does.
-  claim every index, before in old @jars {
-    jar = @jars[index]
-    called = before.whisking.after_call(before.has_its_recipe())
-    start = if is_automatic_round_due { called } else { before.whisking }
-    is_held = hand is some(held) and held.jar == index
-    jar.whisking == start.after_step(is_held, jar.is_dipped(), jar.whisk.is_done(jar.depth()))
-  }
-
-  // No whisk that enters a dressing leaves it Standard, until a routine has made its last stroke
-  // with no hand on the whisk.
-  claim every index, jar in @jars {
-    if jar.whisking.last == :standard {
-      not jar.is_dipped()
-        and (old @jars[index].whisking.last == :standard
-          or (jar.whisk.routine_left == 0 and not (hand is some(held) and held.jar == index)))
-    }
-  }
-
-  // A held whisk that's in a dressing, at any speed, leaves it Custom with no routine on course.
-  claim every index, jar in @jars {
-    if hand is some(held) and held.jar == index and jar.is_dipped() {
-      jar.whisking == Whisking { last: :custom, is_on_course: false }
     }
   }
 
@@ -364,13 +370,42 @@ fn Kitchen.step_jars(edit self, hand: Hand?, is_held_off: Bool) {
     == old @notebook.trials
       + range_list(0, jar_count).flat_map(k => ended_trial(old @jars[k], @jars[k]))
 
-  // A whisk feels only the hand that's in its own jar, and the depth there. So whisks that start
-  // alike in equally full jars make the same strokes, unless the cook takes hold of one.
-  claim every index, jar in @jars {
-    start = if is_automatic_round_due { Whisk.for_routine() } else { old @jars[index].whisk }
-    grip: Vec2? = if hand is some(held) and held.jar == index { held.at } else { none }
-    identical(jar.whisk, start.after_step(grip, jar.depth()))
+  // ### Standard and Custom
+
+  // A jar's whisking goes by its own whisk and the hand that's in it. The automatic round counts as
+  // any other call of the routine does.
+  claim every index, before in old @jars {
+    jar = @jars[index]
+    called = before.whisking.after_call(before.has_its_recipe())
+    start = if is_automatic_round_due { called } else { before.whisking }
+    jar.whisking
+      == start.after_step(is_held(hand, index), jar.is_dipped(), jar.whisk.is_done(jar.depth()))
   }
+
+  // No whisk that enters a dressing leaves it Standard, until a routine has made its last stroke
+  // with no hand on the whisk.
+  claim every index, jar in @jars {
+    if jar.whisking.last == :standard {
+      not jar.is_dipped()
+        and (old @jars[index].whisking.last == :standard
+          or (jar.whisk.routine_left == 0 and not is_held(hand, index)))
+    }
+  }
+
+  // A held whisk that's in a dressing, at any speed, leaves it Custom with no routine on course.
+  claim every index, jar in @jars {
+    if is_held(hand, index) and jar.is_dipped() {
+      jar.whisking == Whisking { last: :custom, is_on_course: false }
+    }
+  }
+
+  // A final time has the kind of the whisking before it, and never changes that.
+  claim every index, before in old @jars { @jars[index].has_kind_from(before) }
+
+  // ### Only for a proof
+
+  // `step` needs this for its claims about a comparison.
+  claim @comparison == old @comparison
 
   if @idle_steps >= patience and not is_held_off { @obey(:whisk_all) }
   @age += 1
@@ -392,6 +427,8 @@ fn Kitchen.step_jars(edit self, hand: Hand?, is_held_off: Bool) {
   @idle_steps = if is_busy or is_held_off { 0 } else { @idle_steps + 1 }
 }
 
+// ## What the page reads
+
 export fn Kitchen.steps_taken(self) -> Int { @age }
 
 export fn Kitchen.readings(self) -> List<Reading> {
@@ -403,6 +440,7 @@ export fn Kitchen.readings(self) -> List<Reading> {
 }
 
 export fn Kitchen.notebook_entries(self) -> List<Entry> {
+  // Each recipe and kind that has a time has one row, which sums up its tries.
   claim notebook.is_summary(result, @notebook.trials)
 
   @notebook.entries()
