@@ -77,10 +77,6 @@ fn Kitchen.entered_in(self, index: JarIndex) -> Recipe? { @comparison?.recipe_in
 
 fn Kitchen.is_free(self, index: JarIndex) -> Bool { @entered_in(index) is none }
 
-fn Kitchen.can_spare(self, index: JarIndex, ingredient: Ingredient) -> Bool {
-  @is_free(index) and @jars[index].recipe.with_less(ingredient) is not none
-}
-
 // The jar holds just this recipe and has no time, and its routine is about to begin.
 spec fn is_fresh_batch(jar: Jar, recipe: Recipe) -> Bool {
   jar.recipe == recipe
@@ -111,43 +107,21 @@ fn begin_round(edit jars: List<Jar>, comparison: Comparison, age: Int) {
   }
 }
 
+// ## Orders
+
 export fn Kitchen.obey(edit self, order: Order) {
   spec starts = order is :compare(plan) and plan.is_sound() and not old @is_comparing()
-  spec is_refused_minus = order is :take_out(chosen, one) and not (old self).can_spare(chosen, one)
+  spec is_refused_minus = order is :take_out(chosen, one)
+    and (not (old self).is_free(chosen) or (old @jars[chosen].recipe).with_less(one) is none)
+
+  // ### What an order leaves alone
+
+  // A refused minus changes nothing. Any other order starts the automatic round's wait afresh.
+  claim if is_refused_minus { identical(self, old self) } else { @idle_steps == 0 }
 
   // No order touches a jar that's taking part in a comparison.
   claim every index, before in old @jars {
     (old self).is_free(index) or identical(@jars[index], before)
-  }
-
-  // A sound plan starts unless a comparison is under way, and replaces just the chosen jars.
-  claim if order is :compare(plan) and starts {
-    @comparison is some(latest) and latest.has_just_begun(plan)
-  }
-
-  claim if order is :compare(plan) {
-    every index, choice in plan.choices {
-      if starts and choice.is_in {
-        is_fresh_batch(@jars[index], choice.recipe)
-      } else {
-        identical(@jars[index], old @jars[index])
-      }
-    }
-  }
-
-  // Only Start and Stop change a comparison. Stop leaves its table and the jars as they are.
-  claim starts or order == :stop or @comparison == old @comparison
-  claim if order == :stop {
-    not @is_comparing()
-      and @comparison?.lanes == (old @comparison)?.lanes
-      and identical(@jars, old @jars)
-  }
-
-  // Any other order changes what a jar holds only if it's to add to it, take from it or empty it.
-  claim every index, before in old @jars {
-    starts
-      or (order is :add(chosen, _) | :take_out(chosen, _) | :empty(chosen) and chosen == index)
-      or (@jars[index].mix.amounts == before.mix.amounts and @jars[index].recipe == before.recipe)
   }
 
   // An order for one jar doesn't touch the others.
@@ -155,6 +129,29 @@ export fn Kitchen.obey(edit self, order: Order) {
     every index, before in old @jars { index == chosen or identical(@jars[index], before) }
   }
 
+  // Only Start, a plus, a minus or Empty changes what a jar holds.
+  claim every index, before in old @jars {
+    starts
+      or (order is :add(chosen, _) | :take_out(chosen, _) | :empty(chosen) and chosen == index)
+      or (@jars[index].mix.amounts == before.mix.amounts and @jars[index].recipe == before.recipe)
+  }
+
+  // Only emptying a jar, or a fresh batch, changes when its next census is due. Only those and a
+  // minus change its census.
+  claim every index, before in old @jars {
+    starts
+      or order == :empty(index)
+      or (@jars[index].census_age() == before.census_age()
+        and (@jars[index].census == before.census
+          or (order is :take_out(chosen, _) and chosen == index)))
+  }
+
+  // No order writes in the notebook.
+  claim @notebook.trials == old @notebook.trials
+
+  // ### A plus, a minus and Empty
+
+  // Each does to a free jar what jar.stet says that it does.
   claim if order is :add(chosen, ingredient) and @is_free(chosen) {
     @jars[chosen].is_after_plus(ingredient, old @jars[chosen])
   }
@@ -164,6 +161,8 @@ export fn Kitchen.obey(edit self, order: Order) {
   }
 
   claim if order is :empty(chosen) and @is_free(chosen) { @jars[chosen].is_bare() }
+
+  // ### Whisk and Whisk all
 
   // Every whisk that's called starts alike, whatever it was doing.
   claim every index, jar in @jars {
@@ -186,31 +185,48 @@ export fn Kitchen.obey(edit self, order: Order) {
     }
   }
 
-  // Only emptying a jar, or a fresh batch, changes when its next census is due. Only those and a
-  // minus change its census.
-  claim every index, before in old @jars {
-    starts
-      or order == :empty(index)
-      or (@jars[index].census_age() == before.census_age()
-        and (@jars[index].census == before.census
-          or (order is :take_out(chosen, _) and chosen == index)))
+  // ### Start and Stop
+
+  // A sound plan starts unless a comparison is under way.
+  claim if order is :compare(plan) and starts {
+    @comparison is some(latest) and latest.has_just_begun(plan)
   }
 
-  claim @notebook.trials == old @notebook.trials
-  claim if is_refused_minus { identical(self, old self) } else { @idle_steps == 0 }
-
-  if order is :take_out(index, ingredient) and not @can_spare(index, ingredient) { return }
-  @idle_steps = 0
-  if order is :whisk(index) | :add(index, _) | :empty(index) and not @is_free(index) { return }
-  match order {
-    :whisk_all => for index, edit jar in @jars {
-      if @comparison?.recipe_in(index) is none { jar.start_whisking() }
+  // It replaces just the chosen jars.
+  claim if order is :compare(plan) {
+    every index, choice in plan.choices {
+      if starts and choice.is_in {
+        is_fresh_batch(@jars[index], choice.recipe)
+      } else {
+        identical(@jars[index], old @jars[index])
+      }
     }
-    :whisk(index) => @jars[index].start_whisking()
-    :add(index, ingredient) => @jars[index].add_spoonful(ingredient)
-    :take_out(index, ingredient) => @jars[index].take_spoonful(ingredient)
-    :empty(index) =>
+  }
+
+  // Only Start and Stop change a comparison.
+  claim starts or order == :stop or @comparison == old @comparison
+
+  // Stop leaves its table and the jars as they are.
+  claim if order == :stop {
+    not @is_comparing()
+      and @comparison?.lanes == (old @comparison)?.lanes
+      and identical(@jars, old @jars)
+  }
+
+  match order {
+    :whisk_all => for index in 0..jar_count {
+      if @is_free(index) { @jars[index].start_whisking() }
+    }
+    :whisk(index) => if @is_free(index) { @jars[index].start_whisking() }
+    :add(index, ingredient) => if @is_free(index) { @jars[index].add_spoonful(ingredient) }
+    :take_out(index, ingredient) => {
+      // Unlike the other refusals, this one doesn't even start the automatic round's wait afresh.
+      if not @is_free(index) or @jars[index].recipe.with_less(ingredient) is none { return }
+      @jars[index].take_spoonful(ingredient)
+    }
+    :empty(index) => if @is_free(index) {
       @jars[index] = Jar(Recipe { oil: 0, vinegar: 0, mustard: 0 }, u32.wrap(@age + index))
+    }
     :compare(plan) => if plan.objection() is none and not @is_comparing() {
       first = Comparison(plan)
       begin_round(edit @jars, first, @age)
@@ -218,6 +234,8 @@ export fn Kitchen.obey(edit self, order: Order) {
     }
     :stop => if edit @comparison is some(latest) { latest.stop() }
   }
+
+  @idle_steps = 0
 }
 
 // ## Steps
