@@ -27,43 +27,6 @@ main {
   grid-template: minmax(var(--wall), auto) auto / minmax(0, 1fr);
 }
 
-main > header {
-  align-self: start;
-  z-index: 1;
-  display: flex;
-  flex-wrap: wrap;
-  gap: 0.5rem 1rem;
-  align-items: center;
-  justify-content: space-between;
-  padding: 0.75rem 1.25rem 2rem;
-  background: linear-gradient(#061514 calc(100% - var(--wall)), #061514b0 calc(100% - 2.5rem), #06151400);
-  pointer-events: none;
-}
-
-main > header button { pointer-events: auto; }
-h1 { margin: 0; font-size: 1.5rem; font-weight: 400; color: #fdf3d0; }
-hgroup p { margin: 0; color: #cfdcd3; }
-main > header hgroup { flex: 1 1 16rem; }
-
-/* This is below the buttons, so that they stay where they are when it comes. */
-.own-line { flex: 100%; }
-
-.standing {
-  width: fit-content;
-  margin-inline: auto;
-  display: flex;
-  gap: 0.75rem;
-  align-items: center;
-  padding: 0.25rem 0.75rem;
-  border: 1px solid var(--comparing);
-  border-radius: var(--radius);
-  font-weight: 600;
-  color: var(--comparing);
-  background: #061514;
-}
-
-.standing button { flex: none; }
-
 /* The picture gives each jar a quarter of its width, so the cards line up with the jars. A narrow
    window shows two jars, and scrolls sideways to the others. It's always tall enough for the picture
    and the cards, or the jars could be scrolled up under the top bar. */
@@ -97,10 +60,4 @@ canvas:active { cursor: grabbing; }
   .notebook .figures tbody tr { grid-template-columns: repeat(3, minmax(0, 1fr)) 1.2fr; row-gap: 0.25rem; }
   .notebook .figures tbody tr > :first-child { font-weight: 400; }
   .notebook .figures tbody tr > :first-child::before { content: "Oil"; color: var(--muted-foreground); }
-}
-
-@media (max-width: 30rem) {
-  main > header { padding-inline: 0.75rem; }
-  main > header .row { flex: 100%; flex-wrap: nowrap; gap: 0.125rem; }
-  main > header .row button { flex: auto; flex-direction: column; gap: 0.125rem; height: auto; padding: 0.3rem 0.25rem; font-size: 0.8rem; }
 }

@@ -1,6 +1,5 @@
 // The page: a picture of the jars, with a bar above it and a card below each jar.
 import browser
-import icons { Icon }
 import shading { vec2 }
 import site
 import widgets/shortcuts { Command }
@@ -9,7 +8,7 @@ import ./page/card { Card }
 import ./page/compare { Compare }
 import ./page/notebook_dialog { NotebookDialog }
 import ./page/session
-import ./page/standing { Standing }
+import ./page/top_bar { TopBar }
 
 const config = site.Config { wasm: ["site/src/kitchen"] }
 
@@ -51,77 +50,6 @@ view Page() {
     if @is_compare_open { <Compare on.close={@is_compare_open = false}/> }
     <tooltips.Tooltips/>
   </main>
-}
-
-view TopBar(on.compare) {
-  var is_verdict_put_away = false
-
-  task bring_box_back {
-    run while session.is_comparing
-
-    @is_verdict_put_away = false
-  }
-
-  <header>
-    <hgroup>
-      <h1>"Oil, Vinegar and Mustard"</h1>
-      if session.is_magnifying {
-        <p>"Each cell on a droplet's edge has room for four grains of mustard."</p>
-      } else {
-        <p>"Drag in a jar to whisk it. Which recipe stays blended longest?"</p>
-      }
-    </hgroup>
-    <div class="row">
-      <button class="ghost" on.click={on.compare()}>
-        <Icon name={icons.scale}/><span>"Compare"</span>
-      </button>
-      <button class="ghost" on.click={session.open_notebook()}>
-        <Icon name={icons.notebook_pen}/><span>"Notebook"</span>
-      </button>
-      <button
-        class="ghost"
-        aria-pressed={session.is_magnifying}
-        data-tip="The pointer or the arrow keys move the magnifier."
-        on.click={session.toggle_magnifier()}
-      >
-        <Icon name={icons.search}/><span>"Magnify"</span>
-      </button>
-      <button class="ghost" aria-pressed={session.is_paused} on.click={session.toggle_pause()}>
-        <Icon name={icons.pause}/><span>"Pause"</span>
-      </button>
-      <button
-        class="primary"
-        data-tip={
-          if session.is_comparing {
-            "The jars that are left out get the same strokes."
-          } else {
-            "Every jar gets the same strokes."
-          }
-        }
-        on.click={session.give(:whisk_all)}
-      >
-        <Icon name={icons.tornado}/>"Whisk all"
-      </button>
-    </div>
-    if session.report is some(report) and not @is_verdict_put_away {
-      <div class="own-line">
-        <div class="standing">
-          <span role="status"><Standing report={report}/></span>
-          if session.is_comparing {
-            <button class="small" on.click={session.stop_comparing()}>"Stop"</button>
-          } else {
-            <button
-              class="ghost icon small"
-              aria-label="Put the verdict away"
-              on.click={@is_verdict_put_away = true}
-            >
-              <Icon name={icons.x}/>
-            </button>
-          }
-        </div>
-      </div>
-    }
-  </header>
 }
 
 view Picture() {

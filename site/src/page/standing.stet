@@ -1,4 +1,5 @@
 // The round that a comparison has reached, and afterward its verdict, with each recipe set apart.
+// The top bar's box shows these words, and so does the heading of the results.
 import ./wording
 import ../comparing/comparison { Report }
 
