@@ -13,6 +13,11 @@
   background: #1f130d;
 }
 
+/* The cards and Compare's form both give each ingredient its color. */
+.oil { color: var(--oil); }
+.vinegar { color: var(--vinegar); }
+.mustard { color: var(--mustard); }
+
 body, main { margin: 0; background: none; }
 
 /* The top bar lies over the wall above the jars. If it needs more room, it pushes the counter down.
@@ -46,18 +51,11 @@ canvas:active { cursor: grabbing; }
 
 .no-gpu { position: absolute; top: 40%; left: 50%; translate: -50%; }
 
-.notebook { width: 45rem; }
-
-/* On a narrow screen a table's rows become cards. These put a card's figures side by side. */
+/* The notebook and the results share these. On a narrow screen a table's rows become cards, and
+   these put a card's figures side by side. */
 @media (max-width: 48rem) {
   .figures tbody tr { display: grid; grid-template-columns: repeat(6, minmax(0, 1fr)); gap: 0 0.25rem; padding-block: 0.4rem; }
   .figures tbody tr::before, .figures tbody tr::after { content: none; }
   .figures tbody tr > * { display: block; width: auto; height: auto; margin: 0; padding: 0; font-size: 0.875rem; text-align: start; white-space: normal; }
   .figures tbody tr > ::before { position: static; float: none; display: block; width: auto; margin: 0; padding: 0; font: 400 0.7rem/1.5 var(--font-sans); white-space: nowrap; }
-  .results .figures tbody tr > :first-child { grid-column: 1 / -1; }
-
-  /* A card takes its first cell for a title, but the notebook's is just one of three amounts. */
-  .notebook .figures tbody tr { grid-template-columns: repeat(3, minmax(0, 1fr)) 1.2fr; row-gap: 0.25rem; }
-  .notebook .figures tbody tr > :first-child { font-weight: 400; }
-  .notebook .figures tbody tr > :first-child::before { content: "Oil"; color: var(--muted-foreground); }
 }

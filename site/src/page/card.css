@@ -49,6 +49,3 @@ h2 { position: relative; height: 2rem; align-items: center; font-size: 1.05rem; 
 .ingredient button { padding-inline: 0; color: inherit; }
 .held { grid-column: 1 / -1; justify-self: center; font-size: 0.8rem; line-height: 1.2; white-space: nowrap; }
 .spoons { font-size: 1.1em; }
-.oil { color: var(--oil); }
-.vinegar { color: var(--vinegar); }
-.mustard { color: var(--mustard); }

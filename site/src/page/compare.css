@@ -9,9 +9,6 @@ form > * { margin: 0; }
 .left-out { border-style: dashed; }
 
 .amount { display: flex; justify-content: space-between; align-items: center; white-space: nowrap; }
-.oil { color: var(--oil); }
-.vinegar { color: var(--vinegar); }
-.mustard { color: var(--mustard); }
 .left-out .amount { color: var(--muted-foreground); }
 
 .segmented { justify-self: start; }

@@ -23,6 +23,11 @@ p { font-size: 0.8rem; }
 .axis { grid-column: -2; display: flex; justify-content: space-between; color: var(--muted-foreground); }
 .tick { display: flex; justify-content: center; width: 0; }
 
+/* On a narrow screen each row becomes a card, with its recipe for a title. */
+@media (max-width: 48rem) {
+  .figures :global(tbody tr > :first-child) { grid-column: 1 / -1; }
+}
+
 @media (max-width: 30rem) {
   .time-line { grid-template-columns: 1fr; padding-inline: 0.9rem; }
 }
