@@ -20,14 +20,25 @@
 
 body, main { margin: 0; background: none; }
 
-/* The top bar lies over the wall above the jars. If it needs more room, it pushes the counter down.
-   --wall is the least room that a full dressing and its waves leave, going by picture/stage.stet: 54
-   of the picture's 205 cells, or in a narrow one all but 151, where its width is 432. The cards take
-   under 13rem of the counter's height. */
+/* The top bar lies over the wall above the jars. If it needs more room, it pushes the counter down. */
 main {
-  --picture-height: max(17rem, 100dvh - 13rem);
-  --picture-width: max(4 * 13.5rem, 100vw);
-  --wall: max(var(--picture-height) * 54 / 205, var(--picture-height) - var(--picture-width) * 151 / 432);
+  /* These are in cells. The picture shows at least picture/stage.stet's least_height, and its
+     least_spacing for each jar. */
+  --least-rows: 205;
+  --least-columns: calc(4 * 108);
+
+  /* From the picture's foot to the top of a full dressing: the counter's front, a jar's rows, and an
+     allowance for waves. */
+  --dressing-rows: calc(27 + 120 + 4);
+
+  /* The picture is at least this large, since the cards and their gaps take under 13rem. */
+  --picture-height: max(var(--least-picture-height), 100dvh - 13rem);
+  --picture-width: max(4 * var(--least-card-width), 100vw);
+  --least-picture-height: 17rem;
+  --least-card-width: 13.5rem;
+
+  --cell: min(var(--picture-height) / var(--least-rows), var(--picture-width) / var(--least-columns));
+  --wall: calc(var(--picture-height) - var(--dressing-rows) * var(--cell));
   display: grid;
   grid-template: minmax(var(--wall), auto) auto / minmax(0, 1fr);
 }
@@ -36,13 +47,17 @@ main {
    window shows two jars, and scrolls sideways to the others. It's always tall enough for the picture
    and the cards, or the jars could be scrolled up under the top bar. */
 .counter {
+  /* A card is tallest on a touch screen, at a little over 11rem. */
+  --most-card-height: 11.15rem;
+  --above-cards: 0.6rem;
+  --below-cards: 0.5rem;
   display: grid;
-  grid-template: minmax(17rem, 1fr) auto / repeat(4, minmax(13.5rem, 1fr));
-  row-gap: 0.6rem;
+  grid-template: minmax(var(--least-picture-height), 1fr) auto / repeat(4, minmax(var(--least-card-width), 1fr));
+  row-gap: var(--above-cards);
   height: 100dvh;
-  min-height: 29.25rem;
+  min-height: calc(var(--least-picture-height) + var(--above-cards) + var(--most-card-height) + var(--below-cards));
   margin-top: calc(-1 * var(--wall));
-  padding-bottom: 0.5rem;
+  padding-bottom: var(--below-cards);
   overflow-x: auto;
 }
 

@@ -4,7 +4,7 @@ import ../kitchen { Hand }
 import ../rules/grid
 import ../rules/lineup { JarIndex, jar_count }
 
-// style.css keeps the top bar off the dressings by these and `counter_front`.
+// style.css repeats these and `counter_front`, to keep the top bar off the dressings.
 const least_height = 205.0
 const least_spacing = 108.0
 
