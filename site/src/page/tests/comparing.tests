@@ -45,6 +45,13 @@ test "Start ends a pause and keeps the chosen jars from the cook, until Stop" {
   expect is_paused(tab) and not tab.is_visible("Stop")
   expect disabled_buttons(tab) == [1, 0, 4, 4] and not tab.is_visible("comparing")
   expect takes_whisk(tab, 1, 44, 48)
+
+  // The table lasts only until a reload.
+  tab.click("Compare")
+  expect tab.count(css(".results")) == 1
+  tab.reload()
+  tab.click("Compare")
+  expect tab.count(css(".results")) == 0 and standing(tab) == ""
 }
 
 test "on a phone, the round and Stop are in view, and a chosen jar's amounts fit their card" {

@@ -27,7 +27,7 @@ test "a time by hand is marked on its card, and has its own row in the notebook"
   expect notebook_rows(tab) == [custom, "4 4 0 Standard {max(first, second)} {second} 2"]
 }
 
-test "an open notebook fills as jars separate, longest first, and a heading sorts it" {
+test "an open notebook fills as jars separate, sorts by a heading, and is cleared by a reload" {
   set_time_limit(30m)
   tab = open_kitchen(kept: [1, 2])
   (plain, sharp) = ("4 4 0 Standard 0:13 0:13 1", "4 4 1 Standard 0:19 0:19 1")
@@ -39,6 +39,10 @@ test "an open notebook fills as jars separate, longest first, and a heading sort
   expect rows_shown(tab) == [sharp, plain]
   tab.click("Mustard")
   expect rows_shown(tab) == [plain, sharp]
+
+  tab.reload()
+  tab.click("Notebook")
+  expect tab.is_visible("A recipe is written down here when it separates.")
 }
 
 test "the notebook's note names every way to start a routine, and every way to spoil one" {
